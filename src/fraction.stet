@@ -1,0 +1,130 @@
+// Exact fractions of any size, for times, speeds and shares of a cycle.
+
+import big { Integer }
+
+// Always in lowest terms, so that `==` compares values. It isn't Ordered, because `<` would compare
+// the numerators first.
+pub type Fraction { numerator: Integer, denominator: Integer }
+  claim @bottom() > 0
+
+Fraction is Equal
+
+pub type Positive = Fraction where it.is_positive()
+
+pub fn Fraction.new(numerator: Int, denominator: Int = 1) -> Fraction {
+  require denominator != 0
+  claim result.is_ratio(numerator, denominator)
+
+  reduced(Integer.from_int(numerator), Integer.from_int(denominator))
+}
+
+pub fn Fraction.add(self, other: Fraction) -> Fraction {
+  claim result.is_ratio(
+    @top() * other.bottom() + other.top() * @bottom(),
+    @bottom() * other.bottom(),
+  )
+
+  reduced(
+    @numerator.mul(other.denominator).add(other.numerator.mul(@denominator)),
+    @denominator.mul(other.denominator),
+  )
+}
+
+pub fn Fraction.sub(self, other: Fraction) -> Fraction {
+  claim result.is_ratio(
+    @top() * other.bottom() - other.top() * @bottom(),
+    @bottom() * other.bottom(),
+  )
+
+  @add(other.neg())
+}
+
+pub fn Fraction.neg(self) -> Fraction {
+  claim result.top() == -@top() and result.bottom() == @bottom()
+
+  Fraction { numerator: @numerator.neg(), denominator: @denominator }
+}
+
+pub fn Fraction.mul(self, other: Fraction) -> Fraction {
+  claim result.is_ratio(@top() * other.top(), @bottom() * other.bottom())
+
+  reduced(@numerator.mul(other.numerator), @denominator.mul(other.denominator))
+}
+
+pub fn Fraction.div(self, divisor: Fraction) -> Fraction {
+  require not divisor.is_zero()
+  claim result.is_ratio(@top() * divisor.bottom(), @bottom() * divisor.top())
+
+  reduced(@numerator.mul(divisor.denominator), @denominator.mul(divisor.numerator))
+}
+
+// Rounds down to a whole number. For a time, that's the cycle that it's in.
+pub fn Fraction.floor(self) -> Fraction {
+  claim result.bottom() == 1
+  claim result.top() * @bottom() <= @top() < (result.top() + 1) * @bottom()
+
+  division = @numerator.div_rem_floor(@denominator) else panic("a denominator is never zero")
+  Fraction { numerator: division.quotient, denominator: Integer.from_int(1) }
+}
+
+pub fn Fraction.is_zero(self) -> Bool {
+  claim result == (@top() == 0)
+
+  @numerator.sign() == 0
+}
+
+pub fn Fraction.is_positive(self) -> Bool {
+  claim result == (@top() > 0)
+
+  @numerator.sign() > 0
+}
+
+pub fn Fraction.is_before(self, other: Fraction) -> Bool {
+  claim result == is_less(self, other)
+
+  @numerator.mul(other.denominator).compare(other.numerator.mul(@denominator)) < 0
+}
+
+pub Fraction is Shown {
+  fn text(self) -> Text {
+    if @denominator.to_int() == 1 { "{@numerator}" } else { "{@numerator}/{@denominator}" }
+  }
+}
+
+fn reduced(numerator: Integer, denominator: Integer) -> Fraction {
+  proved require denominator.value() != 0
+  claim result.is_ratio(numerator.value(), denominator.value())
+
+  // With the denominator's sign, the common factor leaves a denominator that's positive.
+  common = Integer.from_sign_and_magnitude(
+    denominator.negative,
+    numerator.magnitude.gcd(denominator.magnitude),
+  )
+
+  Fraction {
+    numerator: exact_quotient(numerator, common),
+    denominator: exact_quotient(denominator, common),
+  }
+}
+
+fn exact_quotient(multiple: Integer, factor: Integer) -> Integer {
+  claim factor.value() != 0 and result.value() * factor.value() == multiple.value()
+
+  division = multiple.div_rem_floor(factor) else panic("a common factor is never zero")
+  if not division.remainder.is_zero() { panic("a common factor leaves no remainder") }
+  division.quotient
+}
+
+// The claims are written in these terms, whose numbers have no limit.
+
+pub spec fn Fraction.top(self) -> Int { @numerator.value() }
+pub spec fn Fraction.bottom(self) -> Int { @denominator.value() }
+
+// Whether this fraction's value is exactly top / bottom.
+pub spec fn Fraction.is_ratio(self, top: Int, bottom: Int) -> Bool {
+  @top() * bottom == top * @bottom()
+}
+
+pub spec fn is_less(a: Fraction, b: Fraction) -> Bool {
+  a.top() * b.bottom() < b.top() * a.bottom()
+}
