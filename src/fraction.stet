@@ -85,6 +85,42 @@ pub fn Fraction.is_before(self, other: Fraction) -> Bool {
   @numerator.mul(other.denominator).compare(other.numerator.mul(@denominator)) < 0
 }
 
+// The nearest float, for a clock or a screen. It's none if the fraction is too large for one.
+pub fn Fraction.to_float(self) -> F64? { @numerator.divide_to_float(@denominator) }
+
+// Returns none unless the fraction is a whole number that fits in an Int.
+pub fn Fraction.to_int(self) -> Int? {
+  if @denominator.to_int() == 1 { @numerator.to_int() } else { none }
+}
+
+// The numerator and the denominator, in lowest terms. The denominator is positive.
+pub fn Fraction.terms(self) -> (Integer, Integer) { (@numerator, @denominator) }
+
+// Reads text such as "3", "-3/4" or "0.25".
+pub fn Fraction.parse(text: Str) -> Fraction? {
+  if text.cut('/') is (above, some(below)) {
+    denominator = try parse_integer(below)
+    if denominator.is_zero() { return none }
+    return reduced(try parse_integer(above), denominator)
+  }
+
+  (units, rest) = text.cut('.')
+  places = rest else ""
+  if not places.bytes.all(byte => byte.is_digit()) { return none }
+  reduced(try parse_integer(units + places), Integer.from_int(10).pow(places.size))
+}
+
+fn parse_integer(text: Str) -> Integer? { Integer.parse_decimal(text, max_digits: text.size) }
+
+// A literal such as "3/4" is a Fraction wherever one is expected. The build refuses a bad one.
+pub Fraction is FromLiteral<()> {
+  fn plan(pieces: [Str], _known: [Int?]) -> Fraction fails Refused {
+    Fraction.parse(pieces[0]) else fail Refused { message: "write a fraction as 3, -3/4 or 0.25" }
+  }
+
+  fn fill(plan: Fraction, .._holes: ()) -> Fraction { plan }
+}
+
 pub Fraction is Shown {
   fn text(self) -> Text {
     if @denominator.to_int() == 1 { "{@numerator}" } else { "{@numerator}/{@denominator}" }

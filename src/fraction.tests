@@ -32,3 +32,32 @@ test "equal values are ==, however they were reached" (a: Int, b: Nonzero, c: No
   expect x.sub(x) == Fraction(0)
   expect x.is_before(y) == y.sub(x).is_positive()
 }
+
+test "whole numbers, ratios and decimals are read exactly" {
+  expect Fraction.parse("3") == Fraction(3)
+  expect Fraction.parse("-6/8") == Fraction(-3, 4)
+  expect Fraction.parse("0.1") == Fraction(1, 10)
+  expect Fraction.parse("-0.25") == Fraction(-1, 4)
+  expect Fraction.parse("-.5") == Fraction(-1, 2)
+}
+
+test "other text isn't a fraction" {
+  expect Fraction.parse(each("", ".", "-", ".-5", "1/0", "1/", "1/2/3", "1.5/2", "a half")) is none
+}
+
+test "what's printed reads back" (a: Int, b: Nonzero) {
+  x = Fraction(a, b).mul(Fraction(a))
+  expect Fraction.parse("{x}") == x
+}
+
+test "a literal is a fraction" {
+  third: Fraction = "1/3"
+  speed: Positive = "1.5"
+  expect third.mul(speed).add("100000000000000000000") == "200000000000000000001/2"
+}
+
+test "a fraction converts to other numbers" {
+  expect Fraction(-3, 4).to_float() == -0.75
+  expect Fraction(6, 3).to_int() == 2 and Fraction(7, 3).to_int() is none
+  expect Fraction(6, -8).terms() == (Integer.from_int(-3), Integer.from_int(4))
+}
