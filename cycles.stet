@@ -3,8 +3,11 @@
 pub module
 
 import ./src/fraction
+import ./src/span
 
 pub type Fraction = fraction.Fraction
 
 // A fraction above zero. `Positive.of(x)` returns none for any other.
 pub type Positive = fraction.Positive
+
+pub type Span = span.Span

@@ -1,0 +1,55 @@
+// Stretches of time, and how they overlap.
+
+import ./fraction { Fraction, is_less }
+
+// A span includes its start but not its end, so adjoining spans have no time in common.
+pub type Span { pub readonly start: Fraction, pub readonly end: Fraction }
+  claim not is_less(@end, @start)
+
+Span is Equal
+
+pub fn Span.new(start: Fraction, end: Fraction) -> Span {
+  require not end.is_before(start)
+  claim result.start == start and result.end == end
+
+  Span { start, end }
+}
+
+// The span of one cycle, from `number` to `number + 1`.
+pub fn Span.cycle(number: Int) -> Span {
+  start = Fraction(number)
+  Span { start, end: start.add(Fraction(1)) }
+}
+
+pub fn Span.duration(self) -> Fraction { @end.sub(@start) }
+
+pub fn Span.has(self, time: Fraction) -> Bool {
+  claim result == @includes(time)
+
+  not time.is_before(@start) and time.is_before(@end)
+}
+
+// The time that's in both spans, or none if there isn't any.
+pub fn Span.overlap(self, other: Span) -> Span? {
+  claim if result is some(both) { both.is_part_of(self) and both.is_part_of(other) }
+  claim every time: Fraction {
+    (@includes(time) and other.includes(time)) == (result is some(both) and both.includes(time))
+  }
+
+  start = if @start.is_before(other.start) { other.start } else { @start }
+  end = if other.end.is_before(@end) { other.end } else { @end }
+  if start.is_before(end) { Span { start, end } } else { none }
+}
+
+pub Span is Shown {
+  fn text(self) -> Text { "{@start}..{@end}" }
+}
+
+pub spec fn Span.includes(self, time: Fraction) -> Bool {
+  not is_less(time, @start) and is_less(time, @end)
+}
+
+// Whether this span isn't empty, and lies inside `outer`.
+pub spec fn Span.is_part_of(self, outer: Span) -> Bool {
+  is_less(@start, @end) and not is_less(@start, outer.start) and not is_less(outer.end, @end)
+}
