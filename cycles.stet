@@ -2,7 +2,10 @@
 
 pub module
 
+part src/query
+
 import ./src/fraction
+import ./src/grid { Grid }
 import ./src/span
 
 pub type Fraction = fraction.Fraction
@@ -11,3 +14,44 @@ pub type Fraction = fraction.Fraction
 pub type Positive = fraction.Positive
 
 pub type Span = span.Span
+
+// A timeline that goes on forever in both directions. Time is counted in cycles, and cycle n runs
+// from n to n + 1. A pattern never changes, and copying one is cheap.
+pub type Pattern<T: Owned + Copy> { node: Frozen<Node<T>> }
+
+type Node<T: Owned + Copy> = repeated(T) | stacked(List<Pattern<T>>)
+
+// `whole` is the event's full extent, and `part` is what's visible of it.
+pub data Event<T: Owned + Copy> { value: T, whole: Span, part: Span }
+
+// Whether the event begins here. If not, this part continues it.
+pub fn Event.is_beginning(self) -> Bool { @part.start == @whole.start }
+
+// One event in each cycle, which lasts the whole cycle.
+pub fn repeat<T: Owned + Copy>(take value: T) -> Pattern<T> { from_node(:repeated(value)) }
+
+// No events at all. Among other patterns, it's a rest.
+pub fn silence<T: Owned + Copy>() -> Pattern<T> { stack<T>([]) }
+
+// Plays all the layers at once.
+pub fn stack<T: Owned + Copy>(layers: [Pattern<T>]) -> Pattern<T> {
+  from_node(:stacked(copy layers))
+}
+
+// The events that touch a span, ordered by where their visible parts start. Those that start
+// together are in the order of their layers. An empty span has none.
+pub fn Pattern.query(self, span: Span) -> List<Event<T>> {
+  var events = List<Event<T>>()
+  collect(self, Grid(), span, edit events)
+  events.sort_with((a, b) => a.part.start.is_before(b.part.start))
+  events
+}
+
+// The events that begin in a span, which are the ones for a player to start.
+pub fn Pattern.beginnings(self, span: Span) -> List<Event<T>> {
+  @query(span).filter(event => event.is_beginning())
+}
+
+fn from_node<T: Owned + Copy>(take node: Node<T>) -> Pattern<T> {
+  Pattern { node: Frozen.of(node) }
+}

@@ -15,6 +15,11 @@ pub fn Span.new(start: Fraction, end: Fraction) -> Span {
   Span { start, end }
 }
 
+// The span between two times, whichever comes first.
+pub fn Span.between(a: Fraction, b: Fraction) -> Span {
+  if b.is_before(a) { Span { start: b, end: a } } else { Span { start: a, end: b } }
+}
+
 // The span of one cycle, from `number` to `number + 1`.
 pub fn Span.cycle(number: Int) -> Span {
   start = Fraction(number)

@@ -1,0 +1,47 @@
+// Where a pattern's cycles fall on the caller's timeline.
+//
+// A query hands a grid down to each part of a pattern. An event is then placed just once, in the
+// caller's time, however deeply it's nested.
+
+import ./fraction { Fraction }
+import ./span { Span }
+
+// A position is a time that's counted in the grid's own cycles. Position p falls at the time
+// origin + p * length.
+pub type Grid { origin: Fraction, length: Fraction }
+  claim @length.top() > 0
+
+// The grid whose positions are the caller's times.
+pub fn Grid.new() -> Grid { Grid { origin: Fraction(0), length: Fraction(1) } }
+
+// The time that passes between two positions.
+pub fn Grid.times(self, from: Fraction, to: Fraction) -> Span {
+  Span.between(@time_at(from), @time_at(to))
+}
+
+pub fn Grid.cycle_times(self, cycle: Fraction) -> Span { @times(cycle, cycle.add(Fraction(1))) }
+
+// The positions that some times cover.
+pub fn Grid.positions(self, times: Span) -> Span {
+  Span.between(@position_at(times.start), @position_at(times.end))
+}
+
+// The number of each cycle that some times touch, from the lowest.
+pub fn Grid.cycles(self, times: Span) -> Cycles {
+  positions = @positions(times)
+  Cycles { coming: positions.start.floor(), end: positions.end }
+}
+
+fn Grid.time_at(self, position: Fraction) -> Fraction { @origin.add(position.mul(@length)) }
+
+fn Grid.position_at(self, time: Fraction) -> Fraction { time.sub(@origin).div(@length) }
+
+pub type Cycles { coming: Fraction, end: Fraction }
+
+pub Cycles is Iterator {
+  fn next(edit self) -> Fraction? {
+    if not @coming.is_before(@end) { return none }
+    following = @coming.add(Fraction(1))
+    replace(edit @coming, following)
+  }
+}
