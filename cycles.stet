@@ -19,7 +19,7 @@ pub type Span = span.Span
 // from n to n + 1. A pattern never changes, and copying one is cheap.
 pub type Pattern<T: Owned + Copy> { node: Frozen<Node<T>> }
 
-type Node<T: Owned + Copy> = repeated(T) | stacked(List<Pattern<T>>)
+type Node<T: Owned + Copy> = repeated(T) | stacked(List<Pattern<T>>) | retimed(Grid, Pattern<T>)
 
 // `whole` is the event's full extent, and `part` is what's visible of it.
 pub data Event<T: Owned + Copy> { value: T, whole: Span, part: Span }
@@ -38,11 +38,25 @@ pub fn stack<T: Owned + Copy>(layers: [Pattern<T>]) -> Pattern<T> {
   from_node(:stacked(copy layers))
 }
 
+// Fits `factor` cycles of the pattern into each cycle.
+pub fn Pattern.fast(self, factor: Positive) -> Pattern<T> { @slow(Fraction(1).div(factor)) }
+
+// Stretches each cycle of the pattern over `factor` cycles.
+pub fn Pattern.slow(self, factor: Positive) -> Pattern<T> { @retimed(Grid(Fraction(0), factor)) }
+
+// Makes everything happen sooner, by a number of cycles.
+pub fn Pattern.early(self, shift: Fraction) -> Pattern<T> { @late(shift.neg()) }
+
+// Makes everything happen later, by a number of cycles.
+pub fn Pattern.late(self, shift: Fraction) -> Pattern<T> { @retimed(Grid(shift, Fraction(1))) }
+
+fn Pattern.retimed(self, grid: Grid) -> Pattern<T> { from_node(:retimed(grid, self)) }
+
 // The events that touch a span, ordered by where their visible parts start. Those that start
 // together are in the order of their layers. An empty span has none.
 pub fn Pattern.query(self, span: Span) -> List<Event<T>> {
   var events = List<Event<T>>()
-  collect(self, Grid(), span, edit events)
+  collect(self, Grid.unit(), span, edit events)
   events.sort_with((a, b) => a.part.start.is_before(b.part.start))
   events
 }

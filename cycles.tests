@@ -33,3 +33,25 @@ test "layers play together, in order of time and then of layer" {
   layers = stack([note("b"), note("a"), note("a")])
   expect shown(layers, "0", "2") == "b 0..1, a 0..1, a 0..1, b 1..2, a 1..2, a 1..2"
 }
+
+test "a pattern speeds up and slows down by any fraction" {
+  expect shown(note("a").fast("3"), "0", "1") == "a 0..1/3, a 1/3..2/3, a 2/3..1"
+  expect shown(note("a").fast("3/2"), "0", "1") == "a 0..2/3, a 2/3..1 of 2/3..4/3"
+  expect shown(note("a").slow("2"), "0", "3") == "a 0..2, a 2..3 of 2..4"
+}
+
+test "a speed has to be above zero" { expect Positive.of(Fraction(each(0, -1))) is none }
+
+test "a pattern shifts either way, by cycles of its present speed" {
+  expect shown(note("a").late("1/4"), "0", "1") == "a 0..1/4 of -3/4..1/4, a 1/4..1 of 1/4..5/4"
+  expect shown(note("a").early("1/4"), "-1/4", "3/4") == "a -1/4..3/4"
+  expect shown(note("a").late("1/4").slow("2"), "1/2", "5/2") == "a 1/2..5/2"
+  expect shown(note("a").slow("2").late("1/4"), "1/4", "9/4") == "a 1/4..9/4"
+}
+
+test "a distant or tiny span is exact, and costs only its own events" {
+  far: Fraction = "1000000000000000000000000000000"
+  events = note("a").fast("3").query(Span(far, far.add("1/2")))
+  expect events.map(event => event.whole.end.sub(far)) == [Fraction(1, 3), Fraction(2, 3)]
+  expect note("a").fast(far).query(Span("0", Fraction(2).div(far))).size == 2
+}

@@ -3,7 +3,7 @@
 // A query hands a grid down to each part of a pattern. An event is then placed just once, in the
 // caller's time, however deeply it's nested.
 
-import ./fraction { Fraction }
+import ./fraction { Fraction, Positive }
 import ./span { Span }
 
 // A position is a time that's counted in the grid's own cycles. Position p falls at the time
@@ -11,8 +11,16 @@ import ./span { Span }
 pub type Grid { origin: Fraction, length: Fraction }
   claim @length.top() > 0
 
+// The grid whose cycle 0 starts at `origin` and lasts for `length`.
+pub fn Grid.new(origin: Fraction, length: Positive) -> Grid { Grid { origin, length } }
+
 // The grid whose positions are the caller's times.
-pub fn Grid.new() -> Grid { Grid { origin: Fraction(0), length: Fraction(1) } }
+pub fn Grid.unit() -> Grid { Grid(Fraction(0), Fraction(1)) }
+
+// Where the cycles of `inner` fall, if its times are this grid's positions.
+pub fn Grid.nest(self, inner: Grid) -> Grid {
+  Grid { origin: @time_at(inner.origin), length: @length.mul(inner.length) }
+}
 
 // The time that passes between two positions.
 pub fn Grid.times(self, from: Fraction, to: Fraction) -> Span {

@@ -15,5 +15,6 @@ fn collect<T: Owned + Copy>(
       if whole.overlap(window) is some(part) { found.push(Event { value, whole, part }) }
     }
     :stacked(layers) => for layer in layers { collect(layer, grid, window, edit found) }
+    :retimed(timing, inner) => collect(inner, grid.nest(timing), window, edit found)
   }
 }
