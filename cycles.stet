@@ -19,7 +19,16 @@ pub type Span = span.Span
 // from n to n + 1. A pattern never changes, and copying one is cheap.
 pub type Pattern<T: Owned + Copy> { node: Frozen<Node<T>> }
 
-type Node<T: Owned + Copy> = repeated(T) | stacked(List<Pattern<T>>) | retimed(Grid, Pattern<T>)
+type Node<T: Owned + Copy> =
+  | repeated(T)
+  | stacked(List<Pattern<T>>)
+  | divided(List<Slot<T>>)
+  | retimed(Grid, Pattern<T>)
+
+// The part of every cycle that one item gets. A node's slots are in order, and cover 0 to 1.
+type Slot<T: Owned + Copy> { start: Fraction, share: Positive, item: Pattern<T> }
+
+fn Slot.end(self) -> Fraction { @start.add(@share) }
 
 // `whole` is the event's full extent, and `part` is what's visible of it.
 pub data Event<T: Owned + Copy> { value: T, whole: Span, part: Span }
@@ -32,6 +41,36 @@ pub fn repeat<T: Owned + Copy>(take value: T) -> Pattern<T> { from_node(:repeate
 
 // No events at all. Among other patterns, it's a rest.
 pub fn silence<T: Owned + Copy>() -> Pattern<T> { stack<T>([]) }
+
+// Divides each cycle equally among some values.
+pub fn steps<T: Owned + Copy>(values: [T]) -> Pattern<T> {
+  sequence(values.map(value => repeat(value)))
+}
+
+// Divides each cycle equally among some patterns. Each plays one cycle of its own in its slot.
+pub fn sequence<T: Owned + Copy>(items: [Pattern<T>]) -> Pattern<T> {
+  weighted(items.map(item => (Positive(Fraction(1)), item)))
+}
+
+// Like `sequence`, but each item's slot is in proportion to its weight.
+pub fn weighted<T: Owned + Copy>(items: [(Positive, Pattern<T>)]) -> Pattern<T> {
+  var total = Fraction(0)
+  for (weight, _) in items { total = total.add(weight) }
+
+  var slots = List<Slot<T>>(), start = Fraction(0)
+  for (weight, item) in items {
+    slot = Slot { start, share: weight.div(total), item }
+    start = slot.end()
+    slots.push(slot)
+  }
+
+  from_node(:divided(slots))
+}
+
+// Plays one item in each cycle, in turn. Each goes on from where its last turn stopped.
+pub fn alternate<T: Owned + Copy>(items: [Pattern<T>]) -> Pattern<T> {
+  if items.is_empty() { silence() } else { sequence(items).slow(Fraction(items.size)) }
+}
 
 // Plays all the layers at once.
 pub fn stack<T: Owned + Copy>(layers: [Pattern<T>]) -> Pattern<T> {

@@ -1,5 +1,7 @@
 fn note(name: Str) -> Pattern<Text> { repeat<Text>(name) }
 
+fn notes(names: Str) -> Pattern<Text> { steps(names.words().map(name => Text(name))) }
+
 // Writes each event as "a 0..1", or as "a 0..1/2 of 0..1" if only a part of it is visible.
 fn shown(pattern: Pattern<Text>, start: Fraction, end: Fraction) -> Text {
   pattern.query(Span(start, end))
@@ -54,4 +56,38 @@ test "a distant or tiny span is exact, and costs only its own events" {
   events = note("a").fast("3").query(Span(far, far.add("1/2")))
   expect events.map(event => event.whole.end.sub(far)) == [Fraction(1, 3), Fraction(2, 3)]
   expect note("a").fast(far).query(Span("0", Fraction(2).div(far))).size == 2
+}
+
+test "steps divide each cycle equally" {
+  expect shown(notes("a b c"), "0", "1") == "a 0..1/3, b 1/3..2/3, c 2/3..1"
+  expect shown(notes("a b c"), "-1/2", "1/3") == "b -1/2..-1/3 of -2/3..-1/3, c -1/3..0, a 0..1/3"
+}
+
+test "sequences nest, and silence in one is a rest" {
+  nested = sequence([note("a"), silence(), notes("b c")])
+  expect shown(nested, "0", "1") == "a 0..1/3, b 2/3..5/6, c 5/6..1"
+}
+
+test "weights divide a cycle unequally" {
+  swing = weighted<Text>([("2", note("a")), ("1/2", note("b")), ("1/2", notes("c d"))])
+  expect shown(swing, "1", "2") == "a 1..5/3, b 5/3..11/6, c 11/6..23/12, d 23/12..2"
+}
+
+test "alternatives take a cycle each, and a nested one moves on only in its own turn" {
+  turns = alternate([note("a"), alternate([note("b"), note("c")])])
+  expect shown(turns, "-1", "4") == "c -1..0, a 0..1, b 1..2, a 2..3, c 3..4"
+}
+
+test "an alternation in a sequence changes from cycle to cycle" {
+  tune = sequence([note("a"), alternate([note("b"), note("c")])])
+  expect shown(tune, "0", "2") == "a 0..1/2, b 1/2..1, a 1..3/2, c 3/2..2"
+}
+
+test "an event that's longer than its slot is cut off, and continues in the next" {
+  expect shown(sequence([note("a").slow("2"), note("b")]), "0", "2")
+    == "a 0..1/2 of 0..1, b 1/2..1, a 1..3/2 of 1/2..3/2, b 3/2..2"
+}
+
+test "a pattern of no items is silent" {
+  expect shown(each(steps<Text>([]), sequence<Text>([]), alternate<Text>([])), "0", "2") == ""
 }
