@@ -24,6 +24,7 @@ type Node<T: Owned + Copy> =
   | stacked(List<Pattern<T>>)
   | divided(List<Slot<T>>)
   | retimed(Grid, Pattern<T>)
+  | reversed(Pattern<T>)
 
 // The part of every cycle that one item gets. A node's slots are in order, and cover 0 to 1.
 type Slot<T: Owned + Copy> { start: Fraction, share: Positive, item: Pattern<T> }
@@ -90,6 +91,9 @@ pub fn Pattern.early(self, shift: Fraction) -> Pattern<T> { @late(shift.neg()) }
 pub fn Pattern.late(self, shift: Fraction) -> Pattern<T> { @retimed(Grid(shift, Fraction(1))) }
 
 fn Pattern.retimed(self, grid: Grid) -> Pattern<T> { from_node(:retimed(grid, self)) }
+
+// Plays each cycle backward. The cycles themselves stay in order.
+pub fn Pattern.reversed(self) -> Pattern<T> { from_node(:reversed(self)) }
 
 // The events that touch a span, ordered by where their visible parts start. Those that start
 // together are in the order of their layers. An empty span has none.

@@ -91,3 +91,19 @@ test "an event that's longer than its slot is cut off, and continues in the next
 test "a pattern of no items is silent" {
   expect shown(each(steps<Text>([]), sequence<Text>([]), alternate<Text>([])), "0", "2") == ""
 }
+
+test "reversing plays each cycle backward, and keeps the cycles in order" {
+  tune = sequence([note("a"), alternate([notes("b c"), note("d")])])
+  expect shown(tune.reversed(), "0", "2") == "c 0..1/4, b 1/4..1/2, a 1/2..1, d 1..3/2, a 3/2..2"
+}
+
+test "in a reversed pattern, an event begins where it used to end" {
+  backward = notes("a b").reversed()
+  expect shown(backward, "1/4", "3/4") == "b 1/4..1/2 of 0..1/2, a 1/2..3/4 of 1/2..1"
+  expect backward.beginnings(Span("1/4", "3/4")).map(event => event.value) == ["a"]
+}
+
+test "an event that crosses a cycle line is mirrored in each cycle" {
+  expect shown(notes("a b").late("1/4").reversed(), "0", "1")
+    == "b 0..1/4 of -1/4..1/4, a 1/4..3/4, b 3/4..1 of 3/4..5/4"
+}

@@ -7,9 +7,9 @@ import ./fraction { Fraction, Positive }
 import ./span { Span }
 
 // A position is a time that's counted in the grid's own cycles. Position p falls at the time
-// origin + p * length.
+// origin + p * length, so a grid with a negative length runs backward.
 pub type Grid { origin: Fraction, length: Fraction }
-  claim @length.top() > 0
+  claim @length.top() != 0
 
 // The grid whose cycle 0 starts at `origin` and lasts for `length`.
 pub fn Grid.new(origin: Fraction, length: Positive) -> Grid { Grid { origin, length } }
@@ -20,6 +20,11 @@ pub fn Grid.unit() -> Grid { Grid(Fraction(0), Fraction(1)) }
 // Where the cycles of `inner` fall, if its times are this grid's positions.
 pub fn Grid.nest(self, inner: Grid) -> Grid {
   Grid { origin: @time_at(inner.origin), length: @length.mul(inner.length) }
+}
+
+// The grid that has this cycle in the same place, but runs through it the other way.
+pub fn Grid.mirrored(self, cycle: Fraction) -> Grid {
+  Grid { origin: @time_at(cycle.add(cycle).add(Fraction(1))), length: @length.neg() }
 }
 
 // The time that passes between two positions.

@@ -17,6 +17,11 @@ fn collect<T: Owned + Copy>(
     :stacked(layers) => for layer in layers { collect(layer, grid, window, edit found) }
     :divided(slots) => collect_slots(slots, grid, window, edit found)
     :retimed(timing, inner) => collect(inner, grid.nest(timing), window, edit found)
+    :reversed(inner) => for cycle in grid.cycles(window) {
+      if grid.cycle_times(cycle).overlap(window) is some(visible) {
+        collect(inner, grid.mirrored(cycle), visible, edit found)
+      }
+    }
   }
 }
 
