@@ -4,6 +4,7 @@ pub module
 
 part src/query
 
+import big { Integer }
 import ./src/fraction
 import ./src/grid { Grid }
 import ./src/span
@@ -17,7 +18,14 @@ pub type Span = span.Span
 
 // A timeline that goes on forever in both directions. Time is counted in cycles, and cycle n runs
 // from n to n + 1. A pattern never changes, and copying one is cheap.
-pub type Pattern<T: Owned + Copy> { node: Frozen<Node<T>> }
+pub type Pattern<T: Owned + Copy> {
+  node: Frozen<Node<T>>,
+
+  // Each `repeat` in the description is a voice, which plays one event at a time. A query numbers
+  // them, to tell the pieces of one event from equal events in other layers. Patterns share their
+  // parts, so the count can outgrow an Int.
+  voices: Integer,
+}
 
 type Node<T: Owned + Copy> =
   | repeated(T)
@@ -27,7 +35,12 @@ type Node<T: Owned + Copy> =
   | reversed(Pattern<T>)
 
 // The part of every cycle that one item gets. A node's slots are in order, and cover 0 to 1.
-type Slot<T: Owned + Copy> { start: Fraction, share: Positive, item: Pattern<T> }
+type Slot<T: Owned + Copy> {
+  start: Fraction,
+  share: Positive,
+  item: Pattern<T>,
+  voices_before: Integer,
+}
 
 fn Slot.end(self) -> Fraction { @start.add(@share) }
 
@@ -58,10 +71,11 @@ pub fn weighted<T: Owned + Copy>(items: [(Positive, Pattern<T>)]) -> Pattern<T> 
   var total = Fraction(0)
   for (weight, _) in items { total = total.add(weight) }
 
-  var slots = List<Slot<T>>(), start = Fraction(0)
+  var slots = List<Slot<T>>(), start = Fraction(0), voices_before = Integer.from_int(0)
   for (weight, item) in items {
-    slot = Slot { start, share: weight.div(total), item }
+    slot = Slot { start, share: weight.div(total), item, voices_before }
     start = slot.end()
+    voices_before = voices_before.add(item.voices)
     slots.push(slot)
   }
 
@@ -98,10 +112,10 @@ pub fn Pattern.reversed(self) -> Pattern<T> { from_node(:reversed(self)) }
 // The events that touch a span, ordered by where their visible parts start. Those that start
 // together are in the order of their layers. An empty span has none.
 pub fn Pattern.query(self, span: Span) -> List<Event<T>> {
-  var events = List<Event<T>>()
-  collect(self, Grid.unit(), span, edit events)
-  events.sort_with((a, b) => a.part.start.is_before(b.part.start))
-  events
+  var pieces = List<Piece<T>>()
+  collect(self, Integer.from_int(0), Grid.unit(), span, edit pieces)
+  pieces.sort_with((a, b) => a.event.part.start.is_before(b.event.part.start))
+  joined(pieces)
 }
 
 // The events that begin in a span, which are the ones for a player to start.
@@ -110,5 +124,20 @@ pub fn Pattern.beginnings(self, span: Span) -> List<Event<T>> {
 }
 
 fn from_node<T: Owned + Copy>(take node: Node<T>) -> Pattern<T> {
-  Pattern { node: Frozen.of(node) }
+  Pattern { voices: node.voices(), node: Frozen.of(node) }
+}
+
+fn Node.voices(self) -> Integer {
+  match self {
+    :repeated(_) => Integer.from_int(1)
+    :stacked(layers) => total_voices(layers)
+    :divided(slots) => total_voices(slots.map(slot => slot.item))
+    :retimed(_, inner) | :reversed(inner) => inner.voices
+  }
+}
+
+fn total_voices<T: Owned + Copy>(patterns: [Pattern<T>]) -> Integer {
+  var total = Integer.from_int(0)
+  for pattern in patterns { total = total.add(pattern.voices) }
+  total
 }

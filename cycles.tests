@@ -107,3 +107,20 @@ test "an event that crosses a cycle line is mirrored in each cycle" {
   expect shown(notes("a b").late("1/4").reversed(), "0", "1")
     == "b 0..1/4 of -1/4..1/4, a 1/4..3/4, b 3/4..1 of 3/4..5/4"
 }
+
+test "a long event comes in one piece, though it was worked out a cycle at a time" {
+  long = note("a").slow("3")
+  expect shown(sequence([long]), "0", "4") == "a 0..3, a 3..4 of 3..6"
+  expect shown(stack([long.reversed()]).reversed(), "0", "4") == "a 0..3, a 3..4 of 3..6"
+}
+
+test "the pieces of different layers aren't joined" {
+  first_half = sequence([note("a").slow("2"), silence()])
+  second_half = sequence([silence(), note("a").slow("2").early("1")])
+  expect shown(stack([first_half, second_half]), "0", "1") == "a 0..1/2 of 0..1, a 1/2..1 of 0..1"
+}
+
+test "silence costs nothing, however many cycles it has" {
+  hush = sequence<Text>([silence(), silence()]).reversed().fast("1000000000000000000")
+  expect shown(stack([hush, note("a")]), "0", "1") == "a 0..1"
+}
