@@ -16,6 +16,9 @@ pub type Positive = fraction.Positive
 
 pub type Span = span.Span
 
+// A number of cycles after which a variation comes round again.
+pub type Period = Int where it >= 1
+
 // A timeline that goes on forever in both directions. Time is counted in cycles, and cycle n runs
 // from n to n + 1. A pattern never changes, and copying one is cheap.
 pub type Pattern<T: Owned + Copy> {
@@ -33,6 +36,7 @@ type Node<T: Owned + Copy> =
   | divided(List<Slot<T>>)
   | retimed(Grid, Pattern<T>)
   | reversed(Pattern<T>)
+  | varied(Variation<T>)
 
 // The part of every cycle that one item gets. A node's slots are in order, and cover 0 to 1.
 type Slot<T: Owned + Copy> {
@@ -43,6 +47,15 @@ type Slot<T: Owned + Copy> {
 }
 
 fn Slot.end(self) -> Fraction { @start.add(@share) }
+
+// Time is cut into rounds of `period` cycles, one of which starts at the cycle `start`. Each round
+// has one cycle of `changed`, and then goes on with `usual`.
+type Variation<T: Owned + Copy> {
+  start: Int,
+  period: Period,
+  changed: Pattern<T>,
+  usual: Pattern<T>,
+}
 
 // `whole` is the event's full extent, and `part` is what's visible of it.
 pub data Event<T: Owned + Copy> { value: T, whole: Span, part: Span }
@@ -109,6 +122,21 @@ fn Pattern.retimed(self, grid: Grid) -> Pattern<T> { from_node(:retimed(grid, se
 // Plays each cycle backward. The cycles themselves stay in order.
 pub fn Pattern.reversed(self) -> Pattern<T> { from_node(:reversed(self)) }
 
+// Plays a changed version in the last of every `period` cycles, so a period of 3 changes the cycles
+// 2, 5, 8 and so on. To choose other cycles, pass one of them as `including`.
+//
+// `change` is called once, here, and is given the whole pattern.
+pub fn Pattern.every_nth<T: Owned + Copy, E>(
+  self,
+  period: Period,
+  change: fn(Pattern<T>) -> Pattern<T> fails E,
+  including: Int = -1,
+) -> Pattern<T> fails E {
+  changed = change(self)
+  if period == 1 { return changed }
+  from_node(:varied(Variation { start: including, period, changed, usual: self }))
+}
+
 // The events that touch a span, ordered by where their visible parts start. Those that start
 // together are in the order of their layers. An empty span has none.
 pub fn Pattern.query(self, span: Span) -> List<Event<T>> {
@@ -133,6 +161,7 @@ fn Node.voices(self) -> Integer {
     :stacked(layers) => total_voices(layers)
     :divided(slots) => total_voices(slots.map(slot => slot.item))
     :retimed(_, inner) | :reversed(inner) => inner.voices
+    :varied(variation) => variation.changed.voices.add(variation.usual.voices)
   }
 }
 

@@ -124,3 +124,43 @@ test "silence costs nothing, however many cycles it has" {
   hush = sequence<Text>([silence(), silence()]).reversed().fast("1000000000000000000")
   expect shown(stack([hush, note("a")]), "0", "1") == "a 0..1"
 }
+
+fn values(pattern: Pattern<Text>, start: Fraction, end: Fraction) -> Text {
+  pattern.query(Span(start, end)).map(event => event.value).join("")
+}
+
+test "every third repetition is changed, before zero too" {
+  varied = notes("a b").every_nth(3, tune => tune.reversed())
+  expect values(varied, "0", "6") == "ababbaababba"
+  expect values(varied, "-3", "0") == "ababba"
+}
+
+test "the caller can choose which cycles are changed" {
+  varied = note("a").every_nth(3, _ => note("B"), including: each(0, 3, -6))
+  expect values(varied, "0", "7") == "BaaBaaB"
+}
+
+test "a period of one changes every cycle" {
+  expect values(note("a").every_nth(1, _ => note("B")), "0", "3") == "BBB"
+}
+
+test "a variation doesn't hold up the pattern that it changes" {
+  counting = alternate([note("1"), note("2"), note("3")])
+  expect values(counting.every_nth(2, tune => tune.fast("2")), "0", "5") == "1313122"
+}
+
+test "an event is cut where a variation takes over, and nowhere else" {
+  expect shown(note("a").slow("4").every_nth(3, _ => note("B")), "0", "4")
+    == "a 0..2 of 0..4, B 2..3, a 3..4 of 0..4"
+}
+
+test "the cycles between rare variations cost nothing" {
+  rare = silence<Text>().every_nth(1_000_000_000_000, _ => note("a"))
+  expect shown(rare, "0", "1500000000000") == "a 999999999999..1000000000000"
+}
+
+test "a hundred variations share the pattern that they vary" {
+  var tune = notes("a b")
+  for period in 2..102 { tune = tune.every_nth(period, usual => usual.reversed()) }
+  expect values(tune, "0", "4") == "abbabaab"
+}

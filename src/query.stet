@@ -38,6 +38,7 @@ fn collect<T: Owned + Copy>(
         collect(inner, voice, grid.mirrored(cycle), visible, edit found)
       }
     }
+    :varied(variation) => collect_rounds(variation, voice, grid, window, edit found)
   }
 }
 
@@ -65,6 +66,27 @@ fn collect_slots<T: Owned + Copy>(
 fn slots_touching<T: Owned + Copy>(slots: [Slot<T>], from: Fraction, to: Fraction) -> [Slot<T>] {
   rest = slots[slots.partition_point(slot => not from.is_before(slot.end()))..]
   rest[..rest.partition_point(slot => slot.start.is_before(to))]
+}
+
+fn collect_rounds<T: Owned + Copy>(
+  variation: Variation<T>,
+  voice: Integer,
+  grid: Grid,
+  window: Span,
+  edit found: List<Piece<T>>,
+) {
+  Variation { start, period, changed, usual } = variation
+  rounds = grid.nest(Grid(Fraction(start), Fraction(period)))
+  for round in rounds.cycles(window) {
+    switch = round.add(Fraction(1, period))
+    if rounds.times(round, switch).overlap(window) is some(visible) {
+      collect(changed, voice, grid, visible, edit found)
+    }
+
+    if rounds.times(switch, round.add(Fraction(1))).overlap(window) is some(visible) {
+      collect(usual, voice.add(changed.voices), grid, visible, edit found)
+    }
+  }
 }
 
 // Joins each piece to the one that it carries on from. The pieces have to be in order of time.
