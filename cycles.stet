@@ -137,6 +137,32 @@ pub fn Pattern.every_nth<T: Owned + Copy, E>(
   from_node(:varied(Variation { start: including, period, changed, usual: self }))
 }
 
+// Changes each value, and keeps the timing.
+//
+// `change` is called here, for each value in the description, and not at each query. Both versions
+// of each `every_nth` are visited, so map a pattern before you give it a long chain of those.
+pub fn Pattern.map<T: Owned + Copy, U: Owned + Copy, E>(
+  self,
+  change: fn(T) -> U fails E,
+) -> Pattern<U> fails E {
+  node: Node<U> = match @node {
+    :repeated(value) => :repeated(change(value))
+    :stacked(layers) => :stacked(layers.map(layer => layer.map(change)))
+    :divided(slots) => :divided(slots.map(Slot { start, share, item, voices_before } => Slot {
+      start,
+      share,
+      item: item.map(change),
+      voices_before,
+    }))
+    :retimed(timing, inner) => :retimed(timing, inner.map(change))
+    :reversed(inner) => :reversed(inner.map(change))
+    :varied(Variation { start, period, changed, usual }) =>
+      :varied(Variation { start, period, changed: changed.map(change), usual: usual.map(change) })
+  }
+
+  from_node(node)
+}
+
 // The events that touch a span, ordered by where their visible parts start. Those that start
 // together are in the order of their layers. An empty span has none.
 pub fn Pattern.query(self, span: Span) -> List<Event<T>> {

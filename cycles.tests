@@ -164,3 +164,24 @@ test "a hundred variations share the pattern that they vary" {
   for period in 2..102 { tune = tune.every_nth(period, usual => usual.reversed()) }
   expect values(tune, "0", "4") == "abbabaab"
 }
+
+data Lamp { number: Int, level: F64 }
+
+test "a pattern's values can be changed to any type" {
+  chase = steps([1, 2]).every_nth(2, lamps => lamps.map(number => number + 10))
+  events = chase.map(number => Lamp { number, level: 0.5 }).query(Span("1/2", "3/2"))
+  expect events.map(event => event.value.number) == [2, 11]
+  expect events[1] == Event {
+    value: Lamp { number: 11, level: 0.5 },
+    whole: Span("1", "3/2"),
+    part: Span("1", "3/2"),
+  }
+}
+
+data UnknownNote { name: Text }
+
+test "a failure in the caller's change is passed on" {
+  expect notes("1 x").map(name => name.to_int() else fail UnknownNote { name }) fails UnknownNote {
+    name: "x",
+  }
+}
