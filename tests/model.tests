@@ -1,0 +1,142 @@
+// A slow, plain version of the package, which shares none of its code. It works the other way
+// round: it asks each item for events in the item's own time, and then moves those events.
+
+import cycles { Event, Span }
+import random
+import ./recipes { Ratio, Recipe, build, random_recipe, random_times, ratio }
+
+fn plus(a: Ratio, b: Ratio) -> Ratio {
+  ratio(a.top * b.bottom + b.top * a.bottom, a.bottom * b.bottom)
+}
+
+fn minus(a: Ratio, b: Ratio) -> Ratio { plus(a, ratio(-b.top, b.bottom)) }
+fn times(a: Ratio, b: Ratio) -> Ratio { ratio(a.top * b.top, a.bottom * b.bottom) }
+fn over(a: Ratio, b: Ratio) -> Ratio { ratio(a.top * b.bottom, a.bottom * b.top) }
+fn less(a: Ratio, b: Ratio) -> Bool { minus(a, b).top < 0 }
+
+data Arc { from: Ratio, to: Ratio }
+
+fn Arc.cycle(n: Int) -> Arc { Arc { from: ratio(n), to: ratio(n + 1) } }
+
+fn Arc.cycles(self) -> List<Int> {
+  first = @from.top.floor_div(@from.bottom)
+  List.filled_by(@to.top.ceil_div(@to.bottom) - first, n => first + n)
+}
+
+fn Arc.within(self, outer: Arc) -> Arc {
+  Arc {
+    from: if less(@from, outer.from) { outer.from } else { @from },
+    to: if less(outer.to, @to) { outer.to } else { @to },
+  }
+}
+
+// Scales time so that the arc `source` lands on `target`, which may run backward.
+fn Arc.moved(self, source: Arc, target: Arc) -> Arc {
+  scale = over(minus(target.to, target.from), minus(source.to, source.from))
+  from = plus(target.from, times(minus(@from, source.from), scale))
+  to = plus(target.from, times(minus(@to, source.from), scale))
+  if less(to, from) { Arc { from: to, to: from } } else { Arc { from, to } }
+}
+
+fn Arc.span(self) -> Span { Span(@from.fraction(), @to.fraction()) }
+
+// `path` says which item was taken at each choice on the way down to the note.
+data Sound { value: Int, whole: Arc, part: Arc, path: List<Int> }
+
+fn play(recipe: Recipe, arc: Arc, path: List<Int>) -> List<Sound> {
+  if not less(arc.from, arc.to) { return [] }
+
+  first = Arc.cycle(0)
+  match recipe {
+    :note(value) => arc.cycles()
+      .map(n => Sound { value, whole: Arc.cycle(n), part: arc.within(Arc.cycle(n)), path })
+    :rest => []
+    :stack(layers) =>
+      List.filled_by(layers.size, i => play(layers[i], arc, path + [i])).flat_map(sounds => sounds)
+    :sequence(items) => play(:weighted(items.map(item => (1, item))), arc, path)
+    :weighted(items) => arc.cycles().flat_map(n => play_slots(items, n, arc, path))
+    :alternate(items) => arc.cycles().flat_map(n => {
+      turn = n.floor_mod(items.size)
+      own = Arc.cycle(n.floor_div(items.size))
+      play_moved(items[turn], own, Arc.cycle(n), arc.within(Arc.cycle(n)), path + [turn])
+    })
+    :fast(factor, inner) => play_moved(inner, Arc { from: ratio(0), to: factor }, first, arc, path)
+    :slow(factor, inner) => play_moved(inner, first, Arc { from: ratio(0), to: factor }, arc, path)
+    :early(shift, inner) =>
+      play_moved(inner, Arc { from: shift, to: plus(shift, ratio(1)) }, first, arc, path)
+    :late(shift, inner) =>
+      play_moved(inner, first, Arc { from: shift, to: plus(shift, ratio(1)) }, arc, path)
+    :reversed(inner) => arc.cycles().flat_map(n => {
+      backward = Arc { from: ratio(n + 1), to: ratio(n) }
+      play_moved(inner, Arc.cycle(n), backward, arc.within(Arc.cycle(n)), path)
+    })
+    :negated(inner) => play(inner, arc, path).map(sound => Sound { ..sound, value: -sound.value })
+    :varied(period, including, changed, usual) => arc.cycles().flat_map(n => {
+      part = arc.within(Arc.cycle(n))
+      if (n - including) % period == 0 {
+        play(changed, part, path + [0])
+      } else {
+        play(usual, part, path + [1])
+      }
+    })
+  }
+}
+
+fn play_slots(items: [(Int, Recipe)], n: Int, arc: Arc, path: List<Int>) -> List<Sound> {
+  total = items.sum(((weight, _)) => weight)
+  var sounds = List<Sound>(), used = n * total
+  for i, (weight, item) in items {
+    slot = Arc { from: ratio(used, total), to: ratio(used + weight, total) }
+    sounds.append(play_moved(item, Arc.cycle(n), slot, arc.within(slot), path + [i]))
+    used += weight
+  }
+
+  sounds
+}
+
+// Plays a recipe so that its own time `source` is heard at `target`.
+fn play_moved(recipe: Recipe, source: Arc, target: Arc, arc: Arc, path: List<Int>) -> List<Sound> {
+  if not less(arc.from, arc.to) { return [] }
+
+  play(recipe, arc.moved(target, source), path).map(sound => Sound {
+    ..sound,
+    whole: sound.whole.moved(source, target),
+    part: sound.part.moved(source, target),
+  })
+}
+
+fn expected_events(recipe: Recipe, arc: Arc) -> List<Event<Int>> {
+  var pieces = play(recipe, arc, [])
+  pieces.sort_by(piece => piece.path[..])
+  pieces.sort_with((a, b) => less(a.part.from, b.part.from))
+
+  var sounds = List<Sound>()
+  for piece in pieces {
+    match sounds.find_where(
+      sound => (sound.path, sound.whole, sound.part.to)
+        == (piece.path, piece.whole, piece.part.from)
+    ) {
+      some(at) => sounds[at].part.to = piece.part.to
+      none => sounds.push(piece)
+    }
+  }
+
+  sounds.map(sound => Event {
+    value: sound.value,
+    whole: sound.whole.span(),
+    part: sound.part.span(),
+  })
+}
+
+test "a query gives the model's events, in the model's order" (seed: Int) {
+  var rng = random.new(seed)
+  for _ in 0..10 {
+    recipe = random_recipe(edit rng)
+    (from, _, to) = random_times(edit rng)
+    arc = Arc { from, to }
+
+    // The recipe and the arc are here so that a failure shows them.
+    expect (recipe, arc, build(recipe).query(arc.span()))
+      == (recipe, arc, expected_events(recipe, arc))
+  }
+}
