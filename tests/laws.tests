@@ -1,0 +1,87 @@
+// The rules that users rely on, tried on random patterns without the model.
+
+import cycles { Fraction, Pattern, Span }
+import random { Rng }
+import ./recipes { build, random_recipe, random_speed, random_time, random_times }
+
+fn random_span(edit rng: Rng) -> Span {
+  (from, _, to) = random_times(edit rng)
+  Span(from.fraction(), to.fraction())
+}
+
+// A stack of one plays the same events. It comes between two changes so that a query has to work
+// through both.
+fn boxed(pattern: Pattern<Int>) -> Pattern<Int> { cycles.stack([pattern]) }
+
+// This leaves out the visible parts, which do depend on where a query ends.
+fn begun(pattern: Pattern<Int>, span: Span) -> List<(Int, Span)> {
+  pattern.beginnings(span).map(event => (event.value, event.whole))
+}
+
+test "adjoining spans have the same beginnings as their union" (seed: Int) {
+  var rng = random.new(seed)
+  pattern = build(random_recipe(edit rng))
+  span = random_span(edit rng)
+  union = pattern.query(span)
+
+  // The joins that could go wrong are where an event starts or ends.
+  var joins: List<Fraction> = [span.start, span.end, span.start.add(span.duration().div("7"))]
+  for event in rng.sample(union, min(union.size, 4)) {
+    joins.extend([event.part.start, event.part.end])
+  }
+
+  for join in joins {
+    expect begun(pattern, Span(span.start, join)) + begun(pattern, Span(join, span.end))
+      == begun(pattern, span)
+  }
+}
+
+test "a narrower query shows the same events, cut to its span" (seed: Int) {
+  var rng = random.new(seed)
+  pattern = build(random_recipe(edit rng))
+  (a, b, c) = random_times(edit rng)
+  narrow = Span(a.fraction(), b.fraction())
+  wide = pattern.query(Span(a.fraction(), c.fraction()))
+  expect pattern.query(narrow)
+    == wide.filter_map(event => cycles.Event { ..event, part: try event.part.overlap(narrow) })
+}
+
+test "reversing twice restores the events" (seed: Int) {
+  var rng = random.new(seed)
+  pattern = build(random_recipe(edit rng))
+  span = random_span(edit rng)
+  expect pattern.reversed().reversed().query(span) == pattern.query(span)
+  expect boxed(pattern.reversed()).reversed().query(span) == pattern.query(span)
+}
+
+test "speeding up and slowing down equally restores the events" (seed: Int) {
+  var rng = random.new(seed)
+  pattern = build(random_recipe(edit rng))
+  span = random_span(edit rng)
+  for factor in [random_speed(edit rng).fraction(), "100000000000000000000000000001/7"] {
+    expect pattern.fast(factor).slow(factor).query(span) == pattern.query(span)
+    expect pattern.slow(factor).fast(factor).query(span) == pattern.query(span)
+    expect boxed(pattern.fast(factor)).slow(factor).query(span) == pattern.query(span)
+  }
+}
+
+test "a shift of any size moves every event by exactly that much" (seed: Int) {
+  var rng = random.new(seed)
+  pattern = build(random_recipe(edit rng))
+  span = random_span(edit rng)
+  for shift in [
+    random_time(edit rng).fraction(),
+    Fraction(Int.max_value(), 3),
+    Fraction(1, Int.min_value()),
+  ] {
+    expect boxed(pattern.late(shift)).early(shift).query(span) == pattern.query(span)
+    expect pattern.late(shift).query(moved(span, shift))
+      == pattern.query(span).map(event => cycles.Event {
+        ..event,
+        whole: moved(event.whole, shift),
+        part: moved(event.part, shift),
+      })
+  }
+}
+
+fn moved(span: Span, shift: Fraction) -> Span { Span(span.start.add(shift), span.end.add(shift)) }
