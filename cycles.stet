@@ -4,9 +4,9 @@ pub module
 
 part src/query
 
-import big { Integer }
 import ./src/fraction
 import ./src/grid { Grid }
+import ./src/integer { Integer }
 import ./src/span
 
 pub type Fraction = fraction.Fraction
@@ -84,7 +84,7 @@ pub fn weighted<T: Owned + Copy>(items: [(Positive, Pattern<T>)]) -> Pattern<T> 
   var total = Fraction(0)
   for (weight, _) in items { total = total.add(weight) }
 
-  var slots = List<Slot<T>>(), start = Fraction(0), voices_before = Integer.from_int(0)
+  var slots = List<Slot<T>>(), start = Fraction(0), voices_before = Integer(0)
   for (weight, item) in items {
     slot = Slot { start, share: weight.div(total), item, voices_before }
     start = slot.end()
@@ -167,7 +167,7 @@ pub fn Pattern.map<T: Owned + Copy, U: Owned + Copy, E>(
 // together are in the order of their layers. An empty span has none.
 pub fn Pattern.query(self, span: Span) -> List<Event<T>> {
   var pieces = List<Piece<T>>()
-  collect(self, Integer.from_int(0), Grid.unit(), span, edit pieces)
+  collect(self, Integer(0), Grid.unit(), span, edit pieces)
   pieces.sort_with((a, b) => a.event.part.start.is_before(b.event.part.start))
   joined(pieces)
 }
@@ -183,7 +183,7 @@ fn from_node<T: Owned + Copy>(take node: Node<T>) -> Pattern<T> {
 
 fn Node.voices(self) -> Integer {
   match self {
-    :repeated(_) => Integer.from_int(1)
+    :repeated(_) => Integer(1)
     :stacked(layers) => total_voices(layers)
     :divided(slots) => total_voices(slots.map(slot => slot.item))
     :retimed(_, inner) | :reversed(inner) => inner.voices
@@ -192,7 +192,7 @@ fn Node.voices(self) -> Integer {
 }
 
 fn total_voices<T: Owned + Copy>(patterns: [Pattern<T>]) -> Integer {
-  var total = Integer.from_int(0)
+  var total = Integer(0)
   for pattern in patterns { total = total.add(pattern.voices) }
   total
 }

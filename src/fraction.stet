@@ -1,6 +1,7 @@
 // Exact fractions of any size, for times, speeds and shares of a cycle.
 
-import big { Integer }
+import big
+import ./integer { Integer }
 
 // Always in lowest terms, so that `==` compares values. It isn't Ordered, because `<` would compare
 // the numerators first.
@@ -15,7 +16,7 @@ pub fn Fraction.new(numerator: Int, denominator: Int = 1) -> Fraction {
   require denominator != 0
   claim result.is_ratio(numerator, denominator)
 
-  reduced(Integer.from_int(numerator), Integer.from_int(denominator))
+  reduced(Integer(numerator), Integer(denominator))
 }
 
 pub fn Fraction.add(self, other: Fraction) -> Fraction {
@@ -63,8 +64,7 @@ pub fn Fraction.floor(self) -> Fraction {
   claim result.bottom() == 1
   claim result.top() * @bottom() <= @top() < (result.top() + 1) * @bottom()
 
-  division = @numerator.div_rem_floor(@denominator) else panic("a denominator is never zero")
-  Fraction { numerator: division.quotient, denominator: Integer.from_int(1) }
+  Fraction { numerator: @numerator.floor_div(@denominator), denominator: Integer(1) }
 }
 
 pub fn Fraction.is_zero(self) -> Bool {
@@ -82,11 +82,13 @@ pub fn Fraction.is_positive(self) -> Bool {
 pub fn Fraction.is_before(self, other: Fraction) -> Bool {
   claim result == is_less(self, other)
 
-  @numerator.mul(other.denominator).compare(other.numerator.mul(@denominator)) < 0
+  @numerator.mul(other.denominator).is_below(other.numerator.mul(@denominator))
 }
 
 // The nearest float, for a clock or a screen. It's none if the fraction is too large for one.
-pub fn Fraction.to_float(self) -> F64? { @numerator.divide_to_float(@denominator) }
+pub fn Fraction.to_float(self) -> F64? {
+  @numerator.to_big().divide_to_float(@denominator.to_big())
+}
 
 // Returns none unless the fraction is a whole number that fits in an Int.
 pub fn Fraction.to_int(self) -> Int? {
@@ -94,23 +96,30 @@ pub fn Fraction.to_int(self) -> Int? {
 }
 
 // The numerator and the denominator, in lowest terms. The denominator is positive.
-pub fn Fraction.terms(self) -> (Integer, Integer) { (@numerator, @denominator) }
+pub fn Fraction.terms(self) -> (big.Integer, big.Integer) {
+  (@numerator.to_big(), @denominator.to_big())
+}
 
 // Reads text such as "3", "-3/4" or "0.25".
 pub fn Fraction.parse(text: Str) -> Fraction? {
   if text.cut('/') is (above, some(below)) {
     denominator = try parse_integer(below)
-    if denominator.is_zero() { return none }
+    if denominator.sign() == 0 { return none }
     return reduced(try parse_integer(above), denominator)
   }
 
   (units, rest) = text.cut('.')
   places = rest else ""
   if not places.bytes.all(byte => byte.is_digit()) { return none }
-  reduced(try parse_integer(units + places), Integer.from_int(10).pow(places.size))
+  reduced(
+    try parse_integer(units + places),
+    Integer.from_big(big.Integer.from_int(10).pow(places.size)),
+  )
 }
 
-fn parse_integer(text: Str) -> Integer? { Integer.parse_decimal(text, max_digits: text.size) }
+fn parse_integer(text: Str) -> Integer? {
+  Integer.from_big(try big.Integer.parse_decimal(text, max_digits: text.size))
+}
 
 // A literal such as "3/4" is a Fraction wherever one is expected. The build refuses a bad one.
 pub Fraction is FromLiteral<()> {
@@ -123,7 +132,8 @@ pub Fraction is FromLiteral<()> {
 
 pub Fraction is Shown {
   fn text(self) -> Text {
-    if @denominator.to_int() == 1 { "{@numerator}" } else { "{@numerator}/{@denominator}" }
+    (top, bottom) = @terms()
+    if bottom.to_int() == 1 { "{top}" } else { "{top}/{bottom}" }
   }
 }
 
@@ -131,24 +141,13 @@ fn reduced(numerator: Integer, denominator: Integer) -> Fraction {
   proved require denominator.value() != 0
   claim result.is_ratio(numerator.value(), denominator.value())
 
-  // With the denominator's sign, the common factor leaves a denominator that's positive.
-  common = Integer.from_sign_and_magnitude(
-    denominator.negative,
-    numerator.magnitude.gcd(denominator.magnitude),
-  )
-
-  Fraction {
-    numerator: exact_quotient(numerator, common),
-    denominator: exact_quotient(denominator, common),
+  (top, bottom) = if denominator.sign() > 0 {
+    integer.lowest_terms(numerator, denominator)
+  } else {
+    integer.lowest_terms(numerator.neg(), denominator.neg())
   }
-}
 
-fn exact_quotient(multiple: Integer, factor: Integer) -> Integer {
-  claim factor.value() != 0 and result.value() * factor.value() == multiple.value()
-
-  division = multiple.div_rem_floor(factor) else panic("a common factor is never zero")
-  if not division.remainder.is_zero() { panic("a common factor leaves no remainder") }
-  division.quotient
+  Fraction { numerator: top, denominator: bottom }
 }
 
 // The claims are written in these terms, whose numbers have no limit.

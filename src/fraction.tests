@@ -59,5 +59,5 @@ test "a literal is a fraction" {
 test "a fraction converts to other numbers" {
   expect Fraction(-3, 4).to_float() == -0.75
   expect Fraction(6, 3).to_int() == 2 and Fraction(7, 3).to_int() is none
-  expect Fraction(6, -8).terms() == (Integer.from_int(-3), Integer.from_int(4))
+  expect Fraction(6, -8).terms() == (big.Integer.from_int(-3), big.Integer.from_int(4))
 }

@@ -15,7 +15,7 @@ fn collect<T: Owned + Copy>(
   edit found: List<Piece<T>>,
 ) {
   // Otherwise a long or very fast silence would be searched cycle by cycle.
-  if pattern.voices.is_zero() { return }
+  if pattern.voices == Integer(0) { return }
 
   match pattern.node {
     :repeated(value) => for cycle in grid.cycles(window) {

@@ -1,0 +1,121 @@
+// Whole numbers of any size, which allocate nothing while they fit in an Int. Nearly all times do.
+
+import big
+
+pub type Integer { form: Form }
+  // Each number has only one form, so `==` compares values.
+  claim if @form is :large(n) {
+    n.value.value() < Int.min_value() or n.value.value() > Int.max_value()
+  }
+
+Integer is Equal
+
+type Form = small(Int) | large(Box<big.Integer>)
+
+pub spec fn Integer.value(self) -> Int {
+  match @form {
+    :small(n) => n
+    :large(n) => n.value.value()
+  }
+}
+
+pub fn Integer.new(n: Int) -> Integer {
+  claim result.value() == n
+
+  Integer { form: :small(n) }
+}
+
+pub fn Integer.from_big(take n: big.Integer) -> Integer {
+  claim result.value() == (old n).value()
+
+  if n.to_int() is some(small) { Integer(small) } else { Integer { form: :large(Box.of(n)) } }
+}
+
+pub fn Integer.to_big(self) -> big.Integer {
+  claim result.value() == @value()
+
+  match @form {
+    :small(n) => big.Integer.from_int(n)
+    :large(n) => n.value
+  }
+}
+
+pub fn Integer.to_int(self) -> Int? {
+  if @form is :small(n) { n } else { none }
+}
+
+pub fn Integer.sign(self) -> Int {
+  claim result == if @value() < 0 { -1 } else if @value() == 0 { 0 } else { 1 }
+
+  match @form {
+    :small(n) => n.sign()
+    :large(n) => n.value.sign()
+  }
+}
+
+pub fn Integer.is_below(self, other: Integer) -> Bool {
+  claim result == (@value() < other.value())
+
+  if @form is :small(a) and other.form is :small(b) { return a < b }
+  @to_big().compare(other.to_big()) < 0
+}
+
+pub fn Integer.add(self, other: Integer) -> Integer {
+  claim result.value() == @value() + other.value()
+
+  if @form is :small(a) and other.form is :small(b) and a.checked_add(b) is some(sum) {
+    return Integer(sum)
+  }
+
+  Integer.from_big(@to_big().add(other.to_big()))
+}
+
+pub fn Integer.mul(self, other: Integer) -> Integer {
+  claim result.value() == @value() * other.value()
+
+  if @form is :small(a) and other.form is :small(b) and a.checked_mul(b) is some(product) {
+    return Integer(product)
+  }
+
+  Integer.from_big(@to_big().mul(other.to_big()))
+}
+
+pub fn Integer.neg(self) -> Integer {
+  claim result.value() == -@value()
+
+  @mul(Integer(-1))
+}
+
+// Divides, and rounds down.
+pub fn Integer.floor_div(self, divisor: Integer) -> Integer {
+  proved require divisor.value() > 0
+  claim result.value() * divisor.value() <= @value() < (result.value() + 1) * divisor.value()
+
+  if @form is :small(a) and divisor.form is :small(b) { return Integer(a.floor_div(b)) }
+  division = @to_big().div_rem_floor(divisor.to_big()) else panic("the divisor isn't zero")
+  Integer.from_big(division.quotient)
+}
+
+// Divides a numerator and a denominator by their greatest common factor.
+pub fn lowest_terms(top: Integer, bottom: Integer) -> (Integer, Integer) {
+  proved require bottom.value() > 0
+  claim result.1.value() > 0 and result.0.value() * bottom.value() == top.value() * result.1.value()
+
+  if top.form is :small(a) and bottom.form is :small(b) and a > Int.min_value() {
+    common = a.gcd(b)
+    return (Integer(a / common), Integer(b / common))
+  }
+
+  (large_top, large_bottom) = (top.to_big(), bottom.to_big())
+  common = large_top.magnitude.gcd(large_bottom.magnitude).to_integer()
+  (exact_quotient(large_top, common), exact_quotient(large_bottom, common))
+}
+
+// The gcd of large numbers isn't proved, so each of its answers is checked here.
+fn exact_quotient(multiple: big.Integer, factor: big.Integer) -> Integer {
+  claim factor.value() != 0 and result.value() * factor.value() == multiple.value()
+
+  division = multiple.div_rem_floor(factor) else panic("a common factor is never zero")
+  if not division.remainder.is_zero() { panic("a common factor leaves no remainder") }
+  Integer.from_big(division.quotient)
+}
