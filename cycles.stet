@@ -117,10 +117,19 @@ pub fn Pattern.early(self, shift: Fraction) -> Pattern<T> { @late(shift.neg()) }
 // Makes everything happen later, by a number of cycles.
 pub fn Pattern.late(self, shift: Fraction) -> Pattern<T> { @retimed(Grid(shift, Fraction(1))) }
 
-fn Pattern.retimed(self, grid: Grid) -> Pattern<T> { from_node(:retimed(grid, self)) }
+fn Pattern.retimed(self, grid: Grid) -> Pattern<T> {
+  // Timings are combined, so that a live tool can adjust a pattern forever without it growing.
+  if @node is :retimed(timing, inner) {
+    from_node(:retimed(grid.nest(timing), inner))
+  } else {
+    from_node(:retimed(grid, self))
+  }
+}
 
 // Plays each cycle backward. The cycles themselves stay in order.
-pub fn Pattern.reversed(self) -> Pattern<T> { from_node(:reversed(self)) }
+pub fn Pattern.reversed(self) -> Pattern<T> {
+  if @node is :reversed(inner) { inner } else { from_node(:reversed(self)) }
+}
 
 // Plays a changed version in the last of every `period` cycles, so a period of 3 changes the cycles
 // 2, 5, 8 and so on. To choose other cycles, pass one of them as `including`.

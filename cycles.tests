@@ -185,3 +185,14 @@ test "a failure in the caller's change is passed on" {
     name: "x",
   }
 }
+
+test "a pattern doesn't grow when it's adjusted or reversed over and over" {
+  tune = notes("a b")
+  var nudged = tune, flipped = tune
+  for _ in 0..1000 {
+    nudged = nudged.late("1/3000").fast("3").slow("3")
+    flipped = flipped.reversed()
+  }
+
+  expect nudged == tune.late("1/3") and flipped == tune
+}
