@@ -63,6 +63,11 @@ pub data Event<T: Owned + Copy> { value: T, whole: Span, part: Span }
 // Whether the event begins here. If not, this part continues it.
 pub fn Event.is_beginning(self) -> Bool { @part.start == @whole.start }
 
+// Whether the visible part isn't empty, and lies inside both the full extent and `span`.
+pub spec fn Event.is_visible_in(self, span: Span) -> Bool {
+  @part.has_time() and @part.is_inside(@whole) and @part.is_inside(span)
+}
+
 // One event in each cycle, which lasts the whole cycle.
 pub fn repeat<T: Owned + Copy>(take value: T) -> Pattern<T> { from_node(:repeated(value)) }
 
@@ -175,14 +180,17 @@ pub fn Pattern.map<T: Owned + Copy, U: Owned + Copy, E>(
 // The events that touch a span, ordered by where their visible parts start. Those that start
 // together are in the order of their layers. An empty span has none.
 pub fn Pattern.query(self, span: Span) -> List<Event<T>> {
-  var pieces = List<Piece<T>>()
-  collect(self, Integer(0), Grid.unit(), span, edit pieces)
-  pieces.sort_with((a, b) => a.event.part.start.is_before(b.event.part.start))
-  joined(pieces)
+  claim every event in result { event.is_visible_in(span) }
+
+  var search = Search<T> { span }
+  search.collect(self, Integer(0), Grid.unit(), span)
+  search.into_events()
 }
 
 // The events that begin in a span, which are the ones for a player to start.
 pub fn Pattern.beginnings(self, span: Span) -> List<Event<T>> {
+  claim every event in result { span.includes(event.whole.start) }
+
   @query(span).filter(event => event.is_beginning())
 }
 

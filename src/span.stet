@@ -36,7 +36,14 @@ pub fn Span.has(self, time: Fraction) -> Bool {
 
 // The time that's in both spans, or none if there isn't any.
 pub fn Span.overlap(self, other: Span) -> Span? {
-  claim if result is some(both) { both.is_part_of(self) and both.is_part_of(other) }
+  claim if result is some(both) {
+    both.has_time() and both.is_inside(self) and both.is_inside(other)
+  }
+
+  claim every outer: Span {
+    if result is some(both) and other.is_inside(outer) { both.is_inside(outer) }
+  }
+
   claim every time: Fraction {
     (@includes(time) and other.includes(time)) == (result is some(both) and both.includes(time))
   }
@@ -54,7 +61,8 @@ pub spec fn Span.includes(self, time: Fraction) -> Bool {
   not is_less(time, @start) and is_less(time, @end)
 }
 
-// Whether this span isn't empty, and lies inside `outer`.
-pub spec fn Span.is_part_of(self, outer: Span) -> Bool {
-  is_less(@start, @end) and not is_less(@start, outer.start) and not is_less(outer.end, @end)
+pub spec fn Span.has_time(self) -> Bool { is_less(@start, @end) }
+
+pub spec fn Span.is_inside(self, outer: Span) -> Bool {
+  not is_less(@start, outer.start) and not is_less(outer.end, @end)
 }

@@ -1,0 +1,10 @@
+// Laws about several calls. This file is only here for its proofs, and users can't import it.
+
+import ./cycles { Fraction, Pattern, Span }
+
+pub proof fn no_beginning_is_doubled(pattern: Pattern<Int>, first: Span, second: Span) {
+  require first.end == second.start
+  claim every a in pattern.beginnings(first) {
+    every b in pattern.beginnings(second) { a.whole != b.whole }
+  }
+}
