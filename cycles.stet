@@ -29,6 +29,7 @@ pub type Pattern<T: Owned + Copy> {
   // parts, so the count can outgrow an Int.
   voices: Integer,
 }
+  claim if @node is :reversed(inner) { inner.node is not :reversed(..) and @voices == inner.voices }
 
 type Node<T: Owned + Copy> =
   | repeated(T)
@@ -169,7 +170,7 @@ pub fn Pattern.map<T: Owned + Copy, U: Owned + Copy, E>(
       voices_before,
     }))
     :retimed(timing, inner) => :retimed(timing, inner.map(change))
-    :reversed(inner) => :reversed(inner.map(change))
+    :reversed(inner) => return inner.map(change).reversed()
     :varied(Variation { start, period, changed, usual }) =>
       :varied(Variation { start, period, changed: changed.map(change), usual: usual.map(change) })
   }
@@ -195,6 +196,8 @@ pub fn Pattern.beginnings(self, span: Span) -> List<Event<T>> {
 }
 
 fn from_node<T: Owned + Copy>(take node: Node<T>) -> Pattern<T> {
+  proved require if node is :reversed(inner) { inner.node is not :reversed(..) }
+
   Pattern { voices: node.voices(), node: Frozen.of(node) }
 }
 

@@ -8,3 +8,8 @@ pub proof fn no_beginning_is_doubled(pattern: Pattern<Int>, first: Span, second:
     every b in pattern.beginnings(second) { a.whole != b.whole }
   }
 }
+
+pub proof fn reversing_twice_restores(pattern: Pattern<Int>, span: Span) {
+  claim identical(pattern.reversed().reversed(), pattern)
+  claim pattern.reversed().reversed().query(span) == pattern.query(span)
+}
