@@ -15,3 +15,15 @@
 4. Reversing twice gives me the original events.
 5. Speeding up and slowing down equally gives me the original events.
 6. A query doesn't work through the time before my span, or the events outside it.
+
+## Other rules
+- An empty span has no events, even in the middle of one. A pattern of no items is silent.
+- Events that start together come in the order of their layers. Equal events in two layers both stay.
+- An item of a sequence or an alternation moves on by one of its own cycles at each of its turns.
+- An event that's longer than its slot keeps its full extent, but is visible only in the slot. The
+  rest shows in the item's next turn, as a continuation whose extent is measured from that slot.
+- Reversing mirrors each cycle by itself, so an event that crosses a cycle line is mirrored about
+  each cycle separately. A part of it is a beginning only if the original ended in that part.
+- An event that's visible without a break comes as one event, however many cycles it lasts. But the
+  two versions of an `every_nth` count as different layers, so an event is cut where they switch.
+- A variation replaces a cycle with the same cycle of the changed pattern, and delays nothing.

@@ -1,2 +1,83 @@
 # cycles
-Endless repeating patterns of any value, queried over spans of exact fractional time.
+Endless repeating patterns of any value, for music, lighting and animation. You describe a pattern
+in a few calls, and ask it about any span of time. It works out just the events that touch that
+span, at times that are exact fractions of any size.
+
+Add it to a Stet program with `stet add PATH/TO/THIS/FOLDER local/cycles`.
+
+```stet
+import local/cycles { Span }
+
+fn main() {
+  kick = cycles.repeat<Text>("kick")
+  fill = cycles.steps<Text>(["tom", "snare"])
+  bar = cycles.sequence([kick, fill]).every_nth(3, usual => usual.reversed())
+
+  for event in bar.query(Span("7/4", "11/4")) {
+    verb = if event.is_beginning() { "begins" } else { "continues" }
+    Console.print("{event.value} {verb}: {event.part} of {event.whole}")
+  }
+}
+```
+```
+snare begins: 7/4..2 of 7/4..2
+snare begins: 2..9/4 of 2..9/4
+tom begins: 9/4..5/2 of 9/4..5/2
+kick begins: 5/2..11/4 of 5/2..3
+```
+A query from 11/4 would show that kick as continuing. demo/main.stet is a longer example, which
+draws four bars of drums and follows a lamp from frame to frame.
+
+## Time
+Time is counted in cycles, and goes on in both directions. How long a cycle lasts is up to you.
+
+- A `Fraction` is written `Fraction(3, 4)`, or as a literal such as `"3/4"`, `"-2"` or `"0.25"`. It
+  has `add`, `sub`, `mul`, `div`, `neg`, `floor`, `is_before`, `==`, `to_float`, `to_int` and `terms`.
+  `Fraction.parse(text)` reads one from outside.
+- A speed or a weight is a `Positive`, which is a fraction above zero. Passing any other panics, so
+  test one from outside with `Positive.of(x)`.
+- `Span(start, end)` includes its start but not its end, and panics if the end comes first.
+  `Span.between(a, b)` takes them in either order, and `Span.cycle(n)` is one cycle.
+
+## Patterns
+A `Pattern<T>` holds any value that can be copied and doesn't borrow, so use `Text` and not `Str`.
+
+| Call | What it plays |
+|-|-|
+| `repeat(value)` | The value, once in each cycle |
+| `silence()` | Nothing, so it's a rest |
+| `steps(values)` | Each value, in an equal share of the cycle |
+| `sequence(patterns)` | One cycle of each pattern, in an equal share of the cycle |
+| `weighted(pairs)` | The same, with a share for each `(weight, pattern)` |
+| `alternate(patterns)` | One pattern in each cycle, in turn |
+| `stack(patterns)` | All of them at once |
+| `p.fast(factor)`, `p.slow(factor)` | p at another speed |
+| `p.early(shift)`, `p.late(shift)` | p moved in time |
+| `p.reversed()` | Each cycle of p backward |
+| `p.every_nth(3, change)` | `change(p)` in cycles 2, 5, 8 and so on. With `including: 0`, in 0, 3, 6 |
+| `p.map(change)` | p with other values |
+
+`p.query(span)` returns the events in order of time. Each has its `value`, its full extent as
+`whole`, and the visible `part`. A player asks about one span after another, and starts the events
+for which `is_beginning()` is true. `p.beginnings(span)` returns only those.
+
+A query's work grows with the cycles and slots that its span covers, and not with how late it is.
+A million events take about a second and 300 MB, so ask about a long timeline a piece at a time.
+Patterns can nest some tens of thousands deep before the stack runs out. `map` visits both versions
+of each `every_nth`, so its work can double with each one in a chain: map first where you can.
+
+## What's proved
+These are proved for patterns of Int, in calls that return.
+- No beginning is doubled where two spans join: each one lies in the span that reported it.
+- An event's visible part is never empty, and lies inside both its full extent and your span.
+- Reversing twice gives back the same pattern, and so the same events.
+- Adding, subtracting, multiplying, dividing, rounding down and `is_before` are exact on fractions
+  of any size. When one beyond 64 bits is reduced, the common factor is checked on every call.
+
+The rest is only tested, by examples and on random patterns, which are also compared with a separate
+plain model:
+- Each kind of pattern plays the right events in the right order, and no beginning is lost at a join.
+- Speeding up and slowing down equally restores the events.
+- Fractions are in lowest terms, which `==` and `is_beginning` rely on, and are read, printed and
+  converted correctly.
+- Distant, tiny and silent spans are cheap to query.

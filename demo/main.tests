@@ -1,0 +1,10 @@
+import system { FakeLog, FakeStdout }
+
+test "the third bar is reversed, and the lamp's colors span frames" {
+  var stdout = FakeStdout.new()
+  with Console = edit stdout, Log = FakeLog.new() { main() }
+
+  lines = stdout.out.utf8_lossy().lines().map(line => Text(line))
+  expect lines[3] == "kick  |x---    x-x-    |x---    x-x-    |    x-x-    x---|x---    x-x-    |"
+  expect lines[6] == "frame 1: stays red for 1/4..1/3 of 0..1/3"
+}
