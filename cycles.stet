@@ -64,6 +64,13 @@ pub data Event<T: Owned + Copy> { value: T, whole: Span, part: Span }
 // Whether the event begins here. If not, this part continues it.
 pub fn Event.is_beginning(self) -> Bool { @part.start == @whole.start }
 
+// Prints as "kick 0..1", or as "kick 0..1/2 of 0..1" if only a part is visible.
+pub Event<T: Owned + Copy + Shown> is Shown {
+  fn text(self) -> Text {
+    if @part == @whole { "{@value} {@whole}" } else { "{@value} {@part} of {@whole}" }
+  }
+}
+
 // Whether the visible part isn't empty, and lies inside both the full extent and `span`.
 pub spec fn Event.is_visible_in(self, span: Span) -> Bool {
   @part.has_time() and @part.is_inside(@whole) and @part.is_inside(span)

@@ -2,14 +2,8 @@ fn note(name: Str) -> Pattern<Text> { repeat<Text>(name) }
 
 fn notes(names: Str) -> Pattern<Text> { steps(names.words().map(name => Text(name))) }
 
-// Writes each event as "a 0..1", or as "a 0..1/2 of 0..1" if only a part of it is visible.
 fn shown(pattern: Pattern<Text>, start: Fraction, end: Fraction) -> Text {
-  pattern.query(Span(start, end))
-    .map(event => {
-      rest = if event.part == event.whole { "" } else { " of {event.whole}" }
-      "{event.value} {event.part}{rest}"
-    })
-    .join(", ")
+  pattern.query(Span(start, end)).map(event => "{event}").join(", ")
 }
 
 test "a value repeats in every cycle, before zero too" {
