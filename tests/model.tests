@@ -3,24 +3,21 @@
 
 import cycles { Event, Span }
 import random
-import ./recipes { Ratio, Recipe, build, random_recipe, random_times, ratio }
-
-fn plus(a: Ratio, b: Ratio) -> Ratio {
-  ratio(a.top * b.bottom + b.top * a.bottom, a.bottom * b.bottom)
-}
-
-fn minus(a: Ratio, b: Ratio) -> Ratio { plus(a, ratio(-b.top, b.bottom)) }
-fn times(a: Ratio, b: Ratio) -> Ratio { ratio(a.top * b.top, a.bottom * b.bottom) }
-fn over(a: Ratio, b: Ratio) -> Ratio { ratio(a.top * b.bottom, a.bottom * b.top) }
-fn less(a: Ratio, b: Ratio) -> Bool { minus(a, b).top < 0 }
+import ./ratio { Ratio, less, minus, over, plus, ratio, times }
+import ./recipes { Recipe, build, random_recipe, random_times }
 
 data Arc { from: Ratio, to: Ratio }
 
-fn Arc.cycle(n: Int) -> Arc { Arc { from: ratio(n), to: ratio(n + 1) } }
+fn Arc.cycle(n: Ratio) -> Arc { Arc { from: n, to: plus(n, ratio(1)) } }
 
-fn Arc.cycles(self) -> List<Int> {
-  first = @from.top.floor_div(@from.bottom)
-  List.filled_by(@to.top.ceil_div(@to.bottom) - first, n => first + n)
+fn Arc.cycles(self) -> List<Ratio> {
+  var touched = List<Ratio>(), n = @from.floor()
+  while less(n, @to) {
+    touched.push(n)
+    n = plus(n, ratio(1))
+  }
+
+  touched
 }
 
 fn Arc.within(self, outer: Arc) -> Arc {
@@ -46,18 +43,19 @@ data Sound { value: Int, whole: Arc, part: Arc, path: List<Int> }
 fn play(recipe: Recipe, arc: Arc, path: List<Int>) -> List<Sound> {
   if not less(arc.from, arc.to) { return [] }
 
-  first = Arc.cycle(0)
+  first = Arc.cycle(ratio(0))
   match recipe {
     :note(value) => arc.cycles()
       .map(n => Sound { value, whole: Arc.cycle(n), part: arc.within(Arc.cycle(n)), path })
     :rest => []
     :stack(layers) =>
       List.filled_by(layers.size, i => play(layers[i], arc, path + [i])).flat_map(sounds => sounds)
-    :sequence(items) => play(:weighted(items.map(item => (1, item))), arc, path)
+    :sequence(items) => play(:weighted(items.map(item => (ratio(1), item))), arc, path)
     :weighted(items) => arc.cycles().flat_map(n => play_slots(items, n, arc, path))
+    :alternate(items) if items.is_empty() => []
     :alternate(items) => arc.cycles().flat_map(n => {
-      turn = n.floor_mod(items.size)
-      own = Arc.cycle(n.floor_div(items.size))
+      turn = n.remainder(items.size)
+      own = Arc.cycle(over(n, ratio(items.size)).floor())
       play_moved(items[turn], own, Arc.cycle(n), arc.within(Arc.cycle(n)), path + [turn])
     })
     :fast(factor, inner) => play_moved(inner, Arc { from: ratio(0), to: factor }, first, arc, path)
@@ -67,13 +65,13 @@ fn play(recipe: Recipe, arc: Arc, path: List<Int>) -> List<Sound> {
     :late(shift, inner) =>
       play_moved(inner, first, Arc { from: shift, to: plus(shift, ratio(1)) }, arc, path)
     :reversed(inner) => arc.cycles().flat_map(n => {
-      backward = Arc { from: ratio(n + 1), to: ratio(n) }
+      backward = Arc { from: plus(n, ratio(1)), to: n }
       play_moved(inner, Arc.cycle(n), backward, arc.within(Arc.cycle(n)), path)
     })
     :negated(inner) => play(inner, arc, path).map(sound => Sound { ..sound, value: -sound.value })
     :varied(period, including, changed, usual) => arc.cycles().flat_map(n => {
       part = arc.within(Arc.cycle(n))
-      if (n - including) % period == 0 {
+      if minus(n, ratio(including)).remainder(period) == 0 {
         play(changed, part, path + [0])
       } else {
         play(usual, part, path + [1])
@@ -82,13 +80,15 @@ fn play(recipe: Recipe, arc: Arc, path: List<Int>) -> List<Sound> {
   }
 }
 
-fn play_slots(items: [(Int, Recipe)], n: Int, arc: Arc, path: List<Int>) -> List<Sound> {
-  total = items.sum(((weight, _)) => weight)
-  var sounds = List<Sound>(), used = n * total
+fn play_slots(items: [(Ratio, Recipe)], n: Ratio, arc: Arc, path: List<Int>) -> List<Sound> {
+  var total = ratio(0)
+  for (weight, _) in items { total = plus(total, weight) }
+
+  var sounds = List<Sound>(), used = times(n, total)
   for i, (weight, item) in items {
-    slot = Arc { from: ratio(used, total), to: ratio(used + weight, total) }
+    slot = Arc { from: over(used, total), to: over(plus(used, weight), total) }
     sounds.append(play_moved(item, Arc.cycle(n), slot, arc.within(slot), path + [i]))
-    used += weight
+    used = plus(used, weight)
   }
 
   sounds

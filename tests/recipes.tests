@@ -1,24 +1,15 @@
 // Random descriptions of patterns, which both the package and the model can play.
 
-import cycles { Fraction, Pattern, Positive }
+import cycles { Pattern, Positive }
 import random { Rng }
-
-// The model's own fraction. The numbers in a recipe are small enough for Ints.
-pub data Ratio { top: Int, bottom: Int }
-
-pub fn ratio(top: Int, bottom: Int = 1) -> Ratio {
-  common = top.gcd(bottom) * bottom.sign()
-  Ratio { top: top / common, bottom: bottom / common }
-}
-
-pub fn Ratio.fraction(self) -> Fraction { Fraction(@top, @bottom) }
+import ./ratio { Ratio, less, ratio }
 
 pub type Recipe =
   | note(Int)
   | rest
   | stack(List<Recipe>)
   | sequence(List<Recipe>)
-  | weighted(List<(Int, Recipe)>)
+  | weighted(List<(Ratio, Recipe)>)
   | alternate(List<Recipe>)
   | fast(Ratio, Recipe)
   | slow(Ratio, Recipe)
@@ -34,7 +25,7 @@ pub fn random_speed(edit rng: Rng) -> Ratio { ratio(1 + rng.below(3), 1 + rng.be
 // Three times in order, which may be equal.
 pub fn random_times(edit rng: Rng) -> (Ratio, Ratio, Ratio) {
   var times = List.filled_by(3, _ => random_time(edit rng))
-  times.sort_by_int(time => time.top * 12 / time.bottom)
+  times.sort_with((a, b) => less(a, b))
   (times[0], times[1], times[2])
 }
 
@@ -48,7 +39,9 @@ pub fn random_recipe(edit rng: Rng, depth: Int = 5) -> Recipe {
   match rng.below(11) {
     0 => :stack(among_others(inner, edit rng, depth))
     1 => :sequence(among_others(inner, edit rng, depth))
-    2 => :weighted(among_others(inner, edit rng, depth).map(item => (1 + rng.below(3), item)))
+    2 => :weighted(
+      among_others(inner, edit rng, depth).map(item => (ratio(1 + rng.below(3)), item))
+    )
     3 => :alternate(among_others(inner, edit rng, depth))
     4 => :fast(random_speed(edit rng), inner)
     5 => :slow(ratio(1 + rng.below(5), 1 + rng.below(2)), inner)
@@ -81,7 +74,7 @@ pub fn build(recipe: Recipe) -> Pattern<Int> {
     :stack(layers) => cycles.stack(layers.map(build))
     :sequence(items) => cycles.sequence(items.map(build))
     :weighted(items) =>
-      cycles.weighted(items.map(((weight, item)) => (Positive(Fraction(weight)), build(item))))
+      cycles.weighted(items.map(((weight, item)) => (Positive(weight.fraction()), build(item))))
     :alternate(items) => cycles.alternate(items.map(build))
     :fast(factor, inner) => build(inner).fast(factor.fraction())
     :slow(factor, inner) => build(inner).slow(factor.fraction())
