@@ -2,10 +2,10 @@
 
 import cycles { Fraction, Pattern, Span }
 import random { Rng }
-import ./recipes { build, random_recipe, random_speed, random_time, random_times }
+import ./recipes { Scale, build, random_recipe, random_speed, random_time, random_times }
 
-fn random_span(edit rng: Rng) -> Span {
-  (from, _, to) = random_times(edit rng)
+fn random_span(edit rng: Rng, scale: Scale) -> Span {
+  (from, _, to) = random_times(edit rng, scale)
   Span(from.fraction(), to.fraction())
 }
 
@@ -19,9 +19,10 @@ fn begun(pattern: Pattern<Int>, span: Span) -> List<(Int, Span)> {
 }
 
 test "adjoining spans have the same beginnings as their union" (seed: Int) {
+  scale = each(Scale.all)
   var rng = random.new(seed)
-  pattern = build(random_recipe(edit rng))
-  span = random_span(edit rng)
+  pattern = build(random_recipe(edit rng, scale))
+  span = random_span(edit rng, scale)
   union = pattern.query(span)
 
   // The joins that could go wrong are where an event starts or ends.
@@ -37,9 +38,10 @@ test "adjoining spans have the same beginnings as their union" (seed: Int) {
 }
 
 test "a narrower query shows the same events, cut to its span" (seed: Int) {
+  scale = each(Scale.all)
   var rng = random.new(seed)
-  pattern = build(random_recipe(edit rng))
-  (a, b, c) = random_times(edit rng)
+  pattern = build(random_recipe(edit rng, scale))
+  (a, b, c) = random_times(edit rng, scale)
   narrow = Span(a.fraction(), b.fraction())
   wide = pattern.query(Span(a.fraction(), c.fraction()))
   expect pattern.query(narrow)
@@ -47,18 +49,20 @@ test "a narrower query shows the same events, cut to its span" (seed: Int) {
 }
 
 test "reversing twice restores the events" (seed: Int) {
+  scale = each(Scale.all)
   var rng = random.new(seed)
-  pattern = build(random_recipe(edit rng))
-  span = random_span(edit rng)
+  pattern = build(random_recipe(edit rng, scale))
+  span = random_span(edit rng, scale)
   expect pattern.reversed().reversed().query(span) == pattern.query(span)
   expect boxed(pattern.reversed()).reversed().query(span) == pattern.query(span)
 }
 
 test "speeding up and slowing down equally restores the events" (seed: Int) {
+  scale = each(Scale.all)
   var rng = random.new(seed)
-  pattern = build(random_recipe(edit rng))
-  span = random_span(edit rng)
-  for factor in [random_speed(edit rng).fraction(), "100000000000000000000000000001/7"] {
+  pattern = build(random_recipe(edit rng, scale))
+  span = random_span(edit rng, scale)
+  for factor in [random_speed(edit rng, scale).fraction(), "100000000000000000000000000001/7"] {
     expect pattern.fast(factor).slow(factor).query(span) == pattern.query(span)
     expect pattern.slow(factor).fast(factor).query(span) == pattern.query(span)
     expect boxed(pattern.fast(factor)).slow(factor).query(span) == pattern.query(span)
@@ -66,11 +70,12 @@ test "speeding up and slowing down equally restores the events" (seed: Int) {
 }
 
 test "a shift of any size moves every event by exactly that much" (seed: Int) {
+  scale = each(Scale.all)
   var rng = random.new(seed)
-  pattern = build(random_recipe(edit rng))
-  span = random_span(edit rng)
+  pattern = build(random_recipe(edit rng, scale))
+  span = random_span(edit rng, scale)
   for shift in [
-    random_time(edit rng).fraction(),
+    random_time(edit rng, scale).fraction(),
     Fraction(Int.max_value(), 3),
     Fraction(1, Int.min_value()),
   ] {

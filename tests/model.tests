@@ -4,7 +4,7 @@
 import cycles { Event, Span }
 import random
 import ./ratio { Ratio, less, minus, over, plus, ratio, times }
-import ./recipes { Recipe, build, random_recipe, random_times }
+import ./recipes { Recipe, Scale, build, random_recipe, random_times }
 
 data Arc { from: Ratio, to: Ratio }
 
@@ -129,14 +129,29 @@ fn expected_events(recipe: Recipe, arc: Arc) -> List<Event<Int>> {
 }
 
 test "a query gives the model's events, in the model's order" (seed: Int) {
+  scale = each(Scale.all)
   var rng = random.new(seed)
   for _ in 0..10 {
-    recipe = random_recipe(edit rng)
-    (from, _, to) = random_times(edit rng)
+    recipe = random_recipe(edit rng, scale)
+    (from, _, to) = random_times(edit rng, scale)
     arc = Arc { from, to }
 
     // The recipe and the arc are here so that a failure shows them.
     expect (recipe, arc, build(recipe).query(arc.span()))
       == (recipe, arc, expected_events(recipe, arc))
+  }
+}
+
+test "a period or a chosen cycle at either end of an Int gives the model's events" {
+  (least, most) = (Int.min_value(), Int.max_value())
+  period = each(2, most - 1, most)
+  including = each(least, least + 1, -1, most - 1, most)
+  recipe = Recipe.varied(period, including, :note(1), :note(2))
+  for rounds in -2..=2 {
+    changed = plus(ratio(including), times(ratio(period), ratio(rounds)))
+    arc = Arc { from: minus(changed, ratio(1, 2)), to: plus(changed, ratio(3, 2)) }
+    events = build(recipe).query(arc.span())
+    expect events == expected_events(recipe, arc)
+    expect events.map(event => event.value) == [2, 1, 2]
   }
 }
