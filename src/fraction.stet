@@ -1,12 +1,13 @@
 // Exact fractions of any size, for times, speeds and shares of a cycle.
 
 import big
+import ./gcd as divisors { gcd }
 import ./integer { Integer }
 
 // Always in lowest terms, so that `==` compares values. It isn't Ordered, because `<` would compare
 // the numerators first.
 pub type Fraction { numerator: Integer, denominator: Integer }
-  claim @bottom() > 0
+  claim @bottom() > 0 and gcd(@top(), @bottom()) == 1
 
 Fraction is Equal
 
@@ -43,6 +44,8 @@ pub fn Fraction.sub(self, other: Fraction) -> Fraction {
 pub fn Fraction.neg(self) -> Fraction {
   claim result.top() == -@top() and result.bottom() == @bottom()
 
+  proof divisors.ignores_signs(@top(), @bottom())
+  proof divisors.ignores_signs(-@top(), @bottom())
   Fraction { numerator: @numerator.neg(), denominator: @denominator }
 }
 
@@ -162,4 +165,15 @@ pub spec fn Fraction.is_ratio(self, top: Int, bottom: Int) -> Bool {
 
 pub spec fn is_less(a: Fraction, b: Fraction) -> Bool {
   a.top() * b.bottom() < b.top() * a.bottom()
+}
+
+// Two fractions are `==` exactly when they're the same number.
+pub proof fn Fraction.equals_by_value(self, other: Fraction) {
+  claim (self == other) == @is_ratio(other.top(), other.bottom())
+
+  @numerator.equals_by_value(other.numerator)
+  @denominator.equals_by_value(other.denominator)
+  if @is_ratio(other.top(), other.bottom()) {
+    divisors.lowest_terms_are_unique(@top(), @bottom(), other.top(), other.bottom())
+  }
 }

@@ -1,6 +1,7 @@
 // Whole numbers of any size, which allocate nothing while they fit in an Int. Nearly all times do.
 
 import big
+import ./gcd as divisors { gcd }
 
 pub type Integer { form: Form }
   // Each number has only one form, so `==` compares values.
@@ -100,22 +101,29 @@ pub fn Integer.floor_div(self, divisor: Integer) -> Integer {
 pub fn lowest_terms(top: Integer, bottom: Integer) -> (Integer, Integer) {
   proved require bottom.value() > 0
   claim result.1.value() > 0 and result.0.value() * bottom.value() == top.value() * result.1.value()
+  claim gcd(result.0.value(), result.1.value()) == 1
 
+  proof divisors.leaves_lowest_terms(top.value(), bottom.value())
   if top.form is :small(a) and bottom.form is :small(b) and a > Int.min_value() {
-    common = a.gcd(b)
+    common = divisors.of_small(a, b)
     return (Integer(a / common), Integer(b / common))
   }
 
   (large_top, large_bottom) = (top.to_big(), bottom.to_big())
-  common = large_top.magnitude.gcd(large_bottom.magnitude).to_integer()
+  common = divisors.of_large(large_top, large_bottom)
   (exact_quotient(large_top, common), exact_quotient(large_bottom, common))
 }
 
-// The gcd of large numbers isn't proved, so each of its answers is checked here.
 fn exact_quotient(multiple: big.Integer, factor: big.Integer) -> Integer {
-  claim factor.value() != 0 and result.value() * factor.value() == multiple.value()
+  proved require factor.value() > 0 and multiple.value() % factor.value() == 0
+  claim result.value() == multiple.value() / factor.value()
 
   division = multiple.div_rem_floor(factor) else panic("a common factor is never zero")
-  if not division.remainder.is_zero() { panic("a common factor leaves no remainder") }
   Integer.from_big(division.quotient)
+}
+
+pub proof fn Integer.equals_by_value(self, other: Integer) {
+  claim (self == other) == (@value() == other.value())
+
+  if @form is :large(a) and other.form is :large(b) { a.value.equals_by_value(b.value) }
 }
