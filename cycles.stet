@@ -8,6 +8,7 @@ import ./src/fraction
 import ./src/grid { Grid }
 import ./src/integer { Integer }
 import ./src/span
+import ./src/rational
 
 pub type Fraction = fraction.Fraction
 
@@ -15,6 +16,9 @@ pub type Fraction = fraction.Fraction
 pub type Positive = fraction.Positive
 
 pub type Span = span.Span
+
+// What a Fraction stands for, in a claim.
+pub type Rational = rational.Rational
 
 // A number of cycles after which a variation comes round again.
 pub type Period = Int where it >= 1

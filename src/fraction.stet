@@ -3,6 +3,7 @@
 import big
 import ./gcd as divisors { gcd }
 import ./integer { Integer }
+import ./rational { Rational, whole }
 
 // Always in lowest terms, so that `==` compares values. It isn't Ordered, because `<` would compare
 // the numerators first.
@@ -16,6 +17,9 @@ pub type Positive = Fraction where it.is_positive()
 pub fn Fraction.new(numerator: Int, denominator: Int = 1) -> Fraction {
   require denominator != 0
   claim result.is_ratio(numerator, denominator)
+  claim if denominator == 1 { result.value() == whole(numerator) } by {
+    rational.same_ratio(result.value(), whole(numerator), numerator, 1)
+  }
 
   reduced(Integer(numerator), Integer(denominator))
 }
@@ -25,6 +29,9 @@ pub fn Fraction.add(self, other: Fraction) -> Fraction {
     @top() * other.bottom() + other.top() * @bottom(),
     @bottom() * other.bottom(),
   )
+  claim result.value() == @value().plus(other.value()) by {
+    rational.sum_is(@value(), other.value(), result.value())
+  }
 
   reduced(
     @numerator.mul(other.denominator).add(other.numerator.mul(@denominator)),
@@ -37,12 +44,16 @@ pub fn Fraction.sub(self, other: Fraction) -> Fraction {
     @top() * other.bottom() - other.top() * @bottom(),
     @bottom() * other.bottom(),
   )
+  claim result.value() == @value().minus(other.value())
 
   @add(other.neg())
 }
 
 pub fn Fraction.neg(self) -> Fraction {
   claim result.top() == -@top() and result.bottom() == @bottom()
+  claim result.value() == @value().negated() by {
+    rational.product_is(@value(), whole(-1), result.value())
+  }
 
   proof divisors.ignores_signs(@top(), @bottom())
   proof divisors.ignores_signs(-@top(), @bottom())
@@ -51,6 +62,9 @@ pub fn Fraction.neg(self) -> Fraction {
 
 pub fn Fraction.mul(self, other: Fraction) -> Fraction {
   claim result.is_ratio(@top() * other.top(), @bottom() * other.bottom())
+  claim result.value() == @value().times(other.value()) by {
+    rational.product_is(@value(), other.value(), result.value())
+  }
 
   reduced(@numerator.mul(other.numerator), @denominator.mul(other.denominator))
 }
@@ -58,6 +72,9 @@ pub fn Fraction.mul(self, other: Fraction) -> Fraction {
 pub fn Fraction.div(self, divisor: Fraction) -> Fraction {
   require not divisor.is_zero()
   claim result.is_ratio(@top() * divisor.bottom(), @bottom() * divisor.top())
+  claim result.value() == @value().over(divisor.value()) by {
+    rational.quotient_is(@value(), divisor.value(), result.value())
+  }
 
   reduced(@numerator.mul(divisor.denominator), @denominator.mul(divisor.numerator))
 }
@@ -66,6 +83,7 @@ pub fn Fraction.div(self, divisor: Fraction) -> Fraction {
 pub fn Fraction.floor(self) -> Fraction {
   claim result.bottom() == 1
   claim result.top() * @bottom() <= @top() < (result.top() + 1) * @bottom()
+  claim result.value() == whole(@value().floor())
 
   Fraction { numerator: @numerator.floor_div(@denominator), denominator: Integer(1) }
 }
@@ -158,18 +176,25 @@ fn reduced(numerator: Integer, denominator: Integer) -> Fraction {
 pub spec fn Fraction.top(self) -> Int { @numerator.value() }
 pub spec fn Fraction.bottom(self) -> Int { @denominator.value() }
 
+pub spec fn Fraction.value(self) -> Rational {
+  opaque
+
+  claim result.top == @top() and result.bottom == @bottom()
+
+  Rational { top: @top(), bottom: @bottom() }
+}
+
 // Whether this fraction's value is exactly top / bottom.
 pub spec fn Fraction.is_ratio(self, top: Int, bottom: Int) -> Bool {
   @top() * bottom == top * @bottom()
 }
 
-pub spec fn is_less(a: Fraction, b: Fraction) -> Bool {
-  a.top() * b.bottom() < b.top() * a.bottom()
-}
+pub spec fn is_less(a: Fraction, b: Fraction) -> Bool { a.value().is_below(b.value()) }
 
 // Two fractions are `==` exactly when they're the same number.
 pub proof fn Fraction.equals_by_value(self, other: Fraction) {
   claim (self == other) == @is_ratio(other.top(), other.bottom())
+  claim (self == other) == (@value() == other.value())
 
   @numerator.equals_by_value(other.numerator)
   @denominator.equals_by_value(other.denominator)
