@@ -7,8 +7,9 @@ part src/query
 import ./src/fraction
 import ./src/grid { Grid }
 import ./src/integer { Integer }
-import ./src/span
 import ./src/rational
+import ./src/span
+import ./src/timeline
 
 pub type Fraction = fraction.Fraction
 
@@ -17,8 +18,10 @@ pub type Positive = fraction.Positive
 
 pub type Span = span.Span
 
-// What a Fraction stands for, in a claim.
+// These are only for claims. A Fraction stands for a Rational, and a Span for an Interval.
 pub type Rational = rational.Rational
+pub type Interval = timeline.Interval
+pub type Instant = timeline.Instant
 
 // A number of cycles after which a variation comes round again.
 pub type Period = Int where it >= 1

@@ -184,6 +184,8 @@ pub spec fn Fraction.value(self) -> Rational {
   Rational { top: @top(), bottom: @bottom() }
 }
 
+pub spec fn Fraction.is_whole(self) -> Bool { @value() == whole(@top()) }
+
 // Whether this fraction's value is exactly top / bottom.
 pub spec fn Fraction.is_ratio(self, top: Int, bottom: Int) -> Bool {
   @top() * bottom == top * @bottom()

@@ -1,6 +1,7 @@
 // Stretches of time, and how they overlap.
 
 import ./fraction { Fraction, is_less }
+import ./timeline { Instant, Interval }
 
 // A span includes its start but not its end, so adjoining spans have no time in common.
 pub type Span { pub readonly start: Fraction, pub readonly end: Fraction }
@@ -17,6 +18,8 @@ pub fn Span.new(start: Fraction, end: Fraction) -> Span {
 
 // The span between two times, whichever comes first.
 pub fn Span.between(a: Fraction, b: Fraction) -> Span {
+  claim result.value() == timeline.between(a.value(), b.value())
+
   if b.is_before(a) { Span { start: b, end: a } } else { Span { start: a, end: b } }
 }
 
@@ -48,6 +51,10 @@ pub fn Span.overlap(self, other: Span) -> Span? {
     (@includes(time) and other.includes(time)) == (result is some(both) and both.includes(time))
   }
 
+  claim every instant: Instant {
+    (@holds(instant) and other.holds(instant)) == (result is some(both) and both.holds(instant))
+  }
+
   start = if @start.is_before(other.start) { other.start } else { @start }
   end = if other.end.is_before(@end) { other.end } else { @end }
   if start.is_before(end) { Span { start, end } } else { none }
@@ -56,6 +63,10 @@ pub fn Span.overlap(self, other: Span) -> Span? {
 pub Span is Shown {
   fn text(self) -> Text { "{@start}..{@end}" }
 }
+
+pub spec fn Span.value(self) -> Interval { Interval { start: @start.value(), end: @end.value() } }
+
+pub spec fn Span.holds(self, instant: Instant) -> Bool { @value().holds(instant) }
 
 pub spec fn Span.includes(self, time: Fraction) -> Bool {
   not is_less(time, @start) and is_less(time, @end)
