@@ -2,12 +2,12 @@
 
 pub module
 
-part src/query
+part src/query, src/shape
 
 import ./src/fraction
 import ./src/grid { Grid }
 import ./src/integer { Integer }
-import ./src/rational
+import ./src/rational { whole }
 import ./src/span
 import ./src/timeline
 
@@ -37,6 +37,8 @@ pub type Pattern<T: Owned + Copy> {
   voices: Integer,
 }
   claim if @node is :reversed(inner) { inner.node is not :reversed(..) and @voices == inner.voices }
+  claim @voices.value() == @node.voice_count() and @voices.value() >= 0
+  claim if @node is :divided(slots) { fill_a_cycle(slots) }
 
 type Node<T: Owned + Copy> =
   | repeated(T)
@@ -101,15 +103,39 @@ pub fn sequence<T: Owned + Copy>(items: [Pattern<T>]) -> Pattern<T> {
 
 // Like `sequence`, but each item's slot is in proportion to its weight.
 pub fn weighted<T: Owned + Copy>(items: [(Positive, Pattern<T>)]) -> Pattern<T> {
+  claim result.node is :divided(slots) and slots.size == items.size and every i, slot in slots {
+    identical(slot.item, items[i].1)
+      and slot.share.value() == items[i].0.value().over(total_weight(items))
+  }
+
   var total = Fraction(0)
-  for (weight, _) in items { total = total.add(weight) }
+  for at, (weight, _) in items {
+    invariant total.value() == total_weight(items[..at])
+
+    total = total.add(weight)
+  }
 
   var slots = List<Slot<T>>(), start = Fraction(0), voices_before = Integer(0)
-  for (weight, item) in items {
+  proof rational.zero_and_one(total.value().inverse())
+  for at, (weight, item) in items {
+    invariant slots.size == at and are_end_to_end(slots) and start.value() == end_of(slots)
+    invariant start.value() == total_weight(items[..at]).over(total.value())
+    invariant voices_before.value() == slot_voices(slots)
+    invariant every i, slot in slots {
+      identical(slot.item, items[i].1)
+        and slot.share.value() == items[i].0.value().over(total.value())
+    }
+
+    proof rational.distributes(total_weight(items[..at]), weight.value(), total.value().inverse())
     slot = Slot { start, share: weight.div(total), item, voices_before }
     start = slot.end()
     voices_before = voices_before.add(item.voices)
     slots.push(slot)
+  }
+
+  proof if not items.is_empty() {
+    rational.over_undoes_times(whole(1), total.value())
+    rational.zero_and_one(total.value())
   }
 
   from_node(:divided(slots))
@@ -174,15 +200,33 @@ pub fn Pattern.map<T: Owned + Copy, U: Owned + Copy, E>(
   self,
   change: fn(T) -> U fails E,
 ) -> Pattern<U> fails E {
+  claim if succeeds { result.voices.value() == @voices.value() }
+
   node: Node<U> = match @node {
     :repeated(value) => :repeated(change(value))
-    :stacked(layers) => :stacked(layers.map(layer => layer.map(change)))
-    :divided(slots) => :divided(slots.map(Slot { start, share, item, voices_before } => Slot {
-      start,
-      share,
-      item: item.map(change),
-      voices_before,
-    }))
+    :stacked(layers) => {
+      var mapped = List<Pattern<U>>()
+      for at, layer in layers {
+        invariant layer_voices(mapped) == layer_voices(layers[..at])
+
+        mapped.push(layer.map(change))
+      }
+
+      :stacked(mapped)
+    }
+    :divided(slots) => {
+      var mapped = List<Slot<U>>()
+      for at, Slot { start, share, item, voices_before } in slots {
+        invariant mapped.size == at
+          and are_end_to_end(mapped)
+          and end_of(mapped) == end_of(slots[..at])
+        invariant slot_voices(mapped) == slot_voices(slots[..at])
+
+        mapped.push(Slot { start, share, item: item.map(change), voices_before })
+      }
+
+      :divided(mapped)
+    }
     :retimed(timing, inner) => :retimed(timing, inner.map(change))
     :reversed(inner) => return inner.map(change).reversed()
     :varied(Variation { start, period, changed, usual }) =>
@@ -211,11 +255,14 @@ pub fn Pattern.beginnings(self, span: Span) -> List<Event<T>> {
 
 fn from_node<T: Owned + Copy>(take node: Node<T>) -> Pattern<T> {
   proved require if node is :reversed(inner) { inner.node is not :reversed(..) }
+  proved require if node is :divided(slots) { fill_a_cycle(slots) }
 
   Pattern { voices: node.voices(), node: Frozen.of(node) }
 }
 
 fn Node.voices(self) -> Integer {
+  claim result.value() == @voice_count() and result.value() >= 0
+
   match self {
     :repeated(_) => Integer(1)
     :stacked(layers) => total_voices(layers)
@@ -226,6 +273,8 @@ fn Node.voices(self) -> Integer {
 }
 
 fn total_voices<T: Owned + Copy>(patterns: [Pattern<T>]) -> Integer {
+  claim result.value() == layer_voices(patterns)
+
   var total = Integer(0)
   for pattern in patterns { total = total.add(pattern.voices) }
   total

@@ -305,3 +305,10 @@ pub proof fn floor_is_greatest(a: Rational, n: Int) {
 
   unfold a.is_below(whole(n))
 }
+
+pub proof fn positives_add_up(a: Rational, b: Rational) {
+  require a.top >= 0, b.top > 0
+  claim a.plus(b).top > 0
+
+  sum_terms(a, b, a.top, a.bottom)
+}
