@@ -2,14 +2,14 @@
 
 pub module
 
-part src/query, src/shape
+part src/meaning, src/query, src/query_proofs, src/shape
 
 import ./src/fraction
-import ./src/grid { Grid }
+import ./src/grid { Cycles, Grid }
 import ./src/integer { Integer }
 import ./src/rational { whole }
 import ./src/span
-import ./src/timeline
+import ./src/timeline { Timing, whole_cycle }
 
 pub type Fraction = fraction.Fraction
 
@@ -56,7 +56,11 @@ type Slot<T: Owned + Copy> {
   voices_before: Integer,
 }
 
-fn Slot.end(self) -> Fraction { @start.add(@share) }
+fn Slot.end(self) -> Fraction {
+  claim result.value() == @limit()
+
+  @start.add(@share)
+}
 
 // Time is cut into rounds of `period` cycles, one of which starts at the cycle `start`. Each round
 // has one cycle of `changed`, and then goes on with `usual`.

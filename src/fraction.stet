@@ -17,6 +17,10 @@ pub type Positive = Fraction where it.is_positive()
 pub fn Fraction.new(numerator: Int, denominator: Int = 1) -> Fraction {
   require denominator != 0
   claim result.is_ratio(numerator, denominator)
+  claim result.value() == whole(numerator).over(whole(denominator)) by {
+    rational.quotient_is(whole(numerator), whole(denominator), result.value())
+  }
+
   claim if denominator == 1 { result.value() == whole(numerator) } by {
     rational.same_ratio(result.value(), whole(numerator), numerator, 1)
   }

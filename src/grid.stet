@@ -124,6 +124,13 @@ spec fn Cycles.last_instant(self) -> Instant {
 
 pub spec fn Cycles.has(self, cycle: Int) -> Bool { @first() <= cycle < @limit() }
 
+// Whether the cycles go on to the last one that some times touch on a grid.
+pub spec fn Cycles.covers(self, grid: Grid, times: Span) -> Bool {
+  every instant: Instant {
+    if times.holds(instant) { grid.value().locate(instant).cycle() < @limit() }
+  }
+}
+
 pub Cycles is Iterator {
   fn next(edit self) -> Fraction? {
     claim (result is none) == ((old self).first() >= (old self).limit())

@@ -14,57 +14,170 @@ type Search<T: Owned + Copy> { span: Span, found: List<Piece<T>> = [] }
 // allow(may-not-terminate): each call is for a smaller part of a pattern that the caller built.
 fn Search.collect(edit self, pattern: Pattern<T>, voice: Integer, grid: Grid, window: Span) {
   proved require window.is_inside(@span)
-  claim @span == old @span
+  claim @has_added(old self, grid, window, sound => pattern.plays(sound))
 
   // Otherwise a long or very fast silence would be searched cycle by cycle.
-  if pattern.voices == Integer(0) { return }
+  if pattern.voices == Integer(0) {
+    prove every sound: Sound<T> { pattern.plays(sound) == 0 } by {
+      no_voice_is_silence(pattern, sound)
+    }
+
+    return
+  }
 
   match pattern.node {
-    :repeated(value) => for cycle in grid.cycles(window) {
-      whole = grid.cycle_times(cycle)
-      if whole.overlap(window) is some(part) {
-        @found.push(Piece { voice: copy voice, event: Event { value, whole, part } })
-      }
-    }
-    :stacked(layers) => {
-      var layer_voice = copy voice
-      for layer in layers {
-        @collect(layer, layer_voice, grid, window)
-        layer_voice = layer_voice.add(layer.voices)
-      }
-    }
+    :repeated(value) => @collect_repeats(value, voice, grid, window)
+    :stacked(layers) => @collect_layers(layers, voice, grid, window)
     :divided(slots) => @collect_slots(slots, voice, grid, window)
-    :retimed(timing, inner) => @collect(inner, voice, grid.nest(timing), window)
-    :reversed(inner) => for cycle in grid.cycles(window) {
-      if grid.cycle_times(cycle).overlap(window) is some(visible) {
-        @collect(inner, voice, grid.mirrored(cycle), visible)
-      }
+    :retimed(timing, inner) => {
+      proof nesting_locates_twice<T>(grid.value(), timing.value())
+      @collect(inner, voice, grid.nest(timing), window)
     }
+    :reversed(inner) => @collect_backward(inner, voice, grid, window)
     :varied(variation) => @collect_rounds(variation, voice, grid, window)
   }
 }
 
-fn Search.collect_slots(edit self, slots: [Slot<T>], voice: Integer, grid: Grid, window: Span) {
+fn Search.collect_repeats(edit self, value: T, voice: Integer, grid: Grid, window: Span) {
   proved require window.is_inside(@span)
-  claim @span == old @span
+  claim @has_added(old self, grid, window, sound => repeat_plays(value, sound))
 
-  positions = grid.positions(window)
   for cycle in grid.cycles(window) {
-    for slot in slots_touching(slots, positions.start.sub(cycle), positions.end.sub(cycle)) {
-      // In cycle n, the slot holds the item's own cycle n.
-      start = cycle.add(slot.start)
-      item_grid = grid.nest(Grid(start.sub(cycle.mul(slot.share)), slot.share))
-      if item_grid.cycle_times(cycle).overlap(window) is some(visible) {
-        @collect(slot.item, voice.add(slot.voices_before), item_grid, visible)
-      }
+    invariant @has_reached(_rest, old self, grid, window, sound => repeat_plays(value, sound))
+
+    proof cycle_lies_at<T>(grid.value(), cycle.top())
+    whole = grid.cycle_times(cycle)
+    if whole.overlap(window) is some(part) {
+      @add(Piece { voice: copy voice, event: Event { value, whole, part } })
     }
   }
 }
 
-// A binary search, so that a short query of a long sequence stays cheap.
-fn slots_touching<T: Owned + Copy>(slots: [Slot<T>], from: Fraction, to: Fraction) -> [Slot<T>] {
-  rest = slots[slots.partition_point(slot => not from.is_before(slot.end()))..]
-  rest[..rest.partition_point(slot => slot.start.is_before(to))]
+fn Search.add(edit self, take piece: Piece<T>) {
+  proved require piece.event.is_visible_in(@span)
+  claim @span == old @span
+  claim every sound: Sound<T> {
+    @count(sound) == (old self).count(sound) + if piece.event.shows(sound) { 1 } else { 0 }
+  }
+
+  @found.push(piece)
+}
+
+fn Search.collect_layers(
+  edit self,
+  layers: [Pattern<T>],
+  voice: Integer,
+  grid: Grid,
+  window: Span,
+) {
+  proved require window.is_inside(@span)
+  claim @has_added(old self, grid, window, sound => layers_play(layers, sound))
+
+  var layer_voice = copy voice
+  for at, layer in layers {
+    invariant @has_added(old self, grid, window, sound => layers_play(layers[..at], sound))
+
+    @collect(layer, layer_voice, grid, window)
+    layer_voice = layer_voice.add(layer.voices)
+  }
+}
+
+fn Search.collect_backward(
+  edit self,
+  pattern: Pattern<T>,
+  voice: Integer,
+  grid: Grid,
+  window: Span,
+) {
+  proved require window.is_inside(@span)
+  claim @has_added(old self, grid, window, sound => pattern.plays(mirrored(sound)))
+
+  for cycle in grid.cycles(window) {
+    invariant @has_reached(_rest, old self, grid, window, sound => pattern.plays(mirrored(sound)))
+
+    proof cycle_lies_at<T>(grid.value(), cycle.top())
+    proof nesting_locates_twice<T>(grid.value(), timeline.mirror(cycle.top()))
+    if grid.cycle_times(cycle).overlap(window) is some(visible) {
+      @collect(pattern, voice, grid.mirrored(cycle), visible)
+    }
+  }
+}
+
+fn Search.collect_slots(edit self, slots: [Slot<T>], voice: Integer, grid: Grid, window: Span) {
+  proved require window.is_inside(@span) and fill_a_cycle(slots)
+  claim @has_added(old self, grid, window, sound => slots_play(slots, sound.instant.cycle(), sound))
+
+  positions = grid.positions(window)
+  for cycle in grid.cycles(window) {
+    invariant @has_reached(
+      _rest,
+      old self,
+      grid,
+      window,
+      sound => slots_play(slots, sound.instant.cycle(), sound),
+    )
+
+    spec earlier = self
+    (first, limit) = slots_touching(slots, positions.start.sub(cycle), positions.end.sub(cycle))
+    for at in first..limit {
+      invariant @has_added(
+        earlier,
+        grid,
+        window,
+        sound => slots_play(slots[first..at], cycle.top(), sound),
+      )
+
+      slot = slots[at]
+      proof one_more_slot(slots, first, at, cycle.top())
+      item_grid = grid.nest(slot.grid(cycle))
+      proof cycle_lies_at<T>(item_grid.value(), cycle.top())
+      proof nesting_locates_twice<T>(grid.value(), slot.timing(cycle.top()))
+      if item_grid.cycle_times(cycle).overlap(window) is some(visible) {
+        @collect(slot.item, voice.add(slot.voices_before), item_grid, visible)
+      }
+    }
+
+    proof other_slots_are_silent(slots, first, limit, cycle.top(), grid.value(), window.value())
+  }
+}
+
+// In cycle n, the slot holds the item's own cycle n.
+fn Slot.grid(self, cycle: Fraction) -> Grid {
+  proved require cycle.is_whole()
+  claim result.value() == @timing(cycle.top())
+
+  Grid(cycle.add(@start).sub(cycle.mul(@share)), @share)
+}
+
+// A binary search, so that a short query of a long sequence stays cheap. It returns the index of
+// the first slot that touches `from..to`, and the index after the last.
+fn slots_touching<T: Owned + Copy>(slots: [Slot<T>], from: Fraction, to: Fraction) -> (Size, Size) {
+  proved require fill_a_cycle(slots)
+  claim result.0 <= result.1 <= slots.size
+  claim every i, slot in slots {
+    (result.0 <= i < result.1) == slot.touches(from.value(), to.value())
+  }
+
+  proof slots_are_in_order(slots)
+  var first: Size = 0, high = slots.size
+  while first < high {
+    invariant first <= high <= slots.size
+    invariant every i in 0..first { not from.value().is_below(slots[i].limit()) }
+    invariant every i in high..slots.size { from.value().is_below(slots[i].limit()) }
+
+    middle = (first + high) / 2
+    if from.is_before(slots[middle].end()) { high = middle } else { first = middle + 1 }
+  }
+
+  var limit = first
+  while limit < slots.size and slots[limit].start.is_before(to) {
+    invariant first <= limit <= slots.size
+    invariant every i in first..limit { slots[i].start.value().is_below(to.value()) }
+
+    limit += 1
+  }
+
+  (first, limit)
 }
 
 fn Search.collect_rounds(
@@ -75,11 +188,24 @@ fn Search.collect_rounds(
   window: Span,
 ) {
   proved require window.is_inside(@span)
-  claim @span == old @span
+  claim @has_added(old self, grid, window, sound => variation.plays(sound))
 
   Variation { start, period, changed, usual } = variation
   rounds = grid.nest(Grid(Fraction(start), Fraction(period)))
   for round in rounds.cycles(window) {
+    invariant _rest.covers(rounds, window)
+    invariant @span == old @span and every sound: Sound<T> {
+      @count(sound)
+        == (old self).count(sound)
+          + if window.holds(sound.instant)
+              and rounds.value().locate(sound.instant).cycle() < _rest.first() {
+                variation.plays(located(sound, grid.value()))
+              } else {
+                0
+              }
+    }
+
+    proof round_has_two_parts(variation, grid.value(), round.top())
     switch = round.add(Fraction(1, period))
     if rounds.times(round, switch).overlap(window) is some(visible) {
       @collect(changed, voice, grid, visible)

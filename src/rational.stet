@@ -312,3 +312,13 @@ pub proof fn positives_add_up(a: Rational, b: Rational) {
 
   sum_terms(a, b, a.top, a.bottom)
 }
+
+pub proof fn adding_increases(a: Rational, b: Rational) {
+  require b.top > 0
+  claim a.is_below(a.plus(b))
+
+  unfold whole(0).is_below(b)
+  sum_keeps_order(whole(0), b, a)
+  zero_and_one(a)
+  commutes(a, b)
+}

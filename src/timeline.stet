@@ -127,6 +127,15 @@ pub proof fn Timing.round_trips(self, x: Rational) {
   rational.over_undoes_times(x, @length)
 }
 
+pub proof fn Timing.advances(self, position: Rational, step: Rational) {
+  claim @time_at(position.plus(step)) == @time_at(position).plus(step.times(@length))
+
+  unfold @time_at(position.plus(step))
+  unfold @time_at(position)
+  rational.distributes(position, step, @length)
+  rational.sum_regroups(@origin, position.times(@length), step.times(@length))
+}
+
 pub proof fn Timing.keeps_order(self, a: Rational, b: Rational) {
   claim @time_at(a).is_below(@time_at(b))
     == if @runs_forward() { a.is_below(b) } else { b.is_below(a) }

@@ -1,0 +1,70 @@
+// What a pattern plays, for claims to speak of. It's given one instant at a time, in the pattern's
+// own time, so it knows nothing of spans, voices or pieces. Nothing here runs.
+
+part of cycles
+
+// An event with this value and this full extent, heard at this instant.
+pub spec data Sound<T: Owned + Copy> { value: T, whole: Interval, instant: Instant }
+
+// How many of the pattern's layers play this sound.
+pub spec fn Pattern.plays(self, sound: Sound<T>) -> Int {
+  opaque
+
+  cycle = sound.instant.cycle()
+  match @node {
+    :repeated(value) => repeat_plays(value, sound)
+    :stacked(layers) => layers_play(layers, sound)
+    :divided(slots) => slots_play(slots, cycle, sound)
+    :retimed(grid, inner) => inner.plays(located(sound, grid.value()))
+    :reversed(inner) => inner.plays(mirrored(sound))
+    :varied(variation) => variation.plays(sound)
+  }
+}
+
+spec fn repeat_plays<T: Owned + Copy>(value: T, sound: Sound<T>) -> Int {
+  if identical(sound.value, value) and sound.whole == whole_cycle(sound.instant.cycle()) {
+    1
+  } else {
+    0
+  }
+}
+
+spec fn layers_play<T: Owned + Copy>(layers: [Pattern<T>], sound: Sound<T>) -> Int {
+  layers.sum(layer => layer.plays(sound))
+}
+
+spec fn slots_play<T: Owned + Copy>(slots: [Slot<T>], cycle: Int, sound: Sound<T>) -> Int {
+  slots.sum(slot => slot.plays(cycle, sound))
+}
+
+// In cycle n, a slot holds its item's own cycle n, and shows nothing else of it.
+spec fn Slot.plays(self, cycle: Int, sound: Sound<T>) -> Int {
+  inside = located(sound, @timing(cycle))
+  if inside.instant.cycle() == cycle { @item.plays(inside) } else { 0 }
+}
+
+spec fn Slot.timing(self, cycle: Int) -> Timing {
+  origin = whole(cycle).plus(@start.value()).minus(whole(cycle).times(@share.value()))
+  Timing { origin, length: @share.value() }
+}
+
+spec fn Variation.changes(self, cycle: Int) -> Bool { (cycle - @start) % @period == 0 }
+
+spec fn Variation.plays(self, sound: Sound<T>) -> Int {
+  if @changes(sound.instant.cycle()) { @changed.plays(sound) } else { @usual.plays(sound) }
+}
+
+// The same sound, with its times counted in the timing's own cycles.
+spec fn located<T: Owned + Copy>(sound: Sound<T>, timing: Timing) -> Sound<T> {
+  Sound { ..sound, whole: timing.positions(sound.whole), instant: timing.locate(sound.instant) }
+}
+
+// The same sound, mirrored about the cycle that it's heard in.
+spec fn mirrored<T: Owned + Copy>(sound: Sound<T>) -> Sound<T> {
+  located(sound, timeline.mirror(sound.instant.cycle()))
+}
+
+// Whether the sound is of this event, and is heard during its visible part.
+pub spec fn Event.shows(self, sound: Sound<T>) -> Bool {
+  identical(@value, sound.value) and @whole.value() == sound.whole and @part.holds(sound.instant)
+}

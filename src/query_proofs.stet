@@ -1,0 +1,290 @@
+// Why a search finds just what a pattern plays. Nothing here runs.
+
+part of cycles
+
+spec fn Search.count(self, sound: Sound<T>) -> Int {
+  opaque
+
+  @found.count(piece => piece.event.shows(sound))
+}
+
+// Whether the search has added to `earlier` just the sounds in `window`, each as often as it's
+// played. `plays` is asked in the grid's own time.
+spec fn Search.has_added(
+  self,
+  earlier: Search<T>,
+  grid: Grid,
+  window: Span,
+  plays: fn(Sound<T>) -> Int,
+) -> Bool {
+  @span == earlier.span and every sound: Sound<T> {
+    @count(sound)
+      == earlier.count(sound)
+        + if window.holds(sound.instant) { plays(located(sound, grid.value())) } else { 0 }
+  }
+}
+
+// The same, for the cycles before those that are still to come.
+spec fn Search.has_reached(
+  self,
+  rest: Cycles,
+  earlier: Search<T>,
+  grid: Grid,
+  window: Span,
+  plays: fn(Sound<T>) -> Int,
+) -> Bool {
+  rest.covers(grid, window)
+    and @has_added(earlier, grid, window, sound => if sound.instant.cycle() < rest.first() {
+      plays(sound)
+    } else {
+      0
+    })
+}
+
+proof fn no_voice_is_silence<T: Owned + Copy>(pattern: Pattern<T>, sound: Sound<T>) {
+  require pattern.voices.value() == 0
+  claim pattern.plays(sound) == 0
+
+  unfold pattern.plays(sound)
+  cycle = sound.instant.cycle()
+  if pattern.node is :stacked(layers) {
+    prove every layer in layers { layer.plays(sound) == 0 } by { no_voice_is_silence(layer, sound) }
+  }
+
+  if pattern.node is :divided(slots) {
+    prove every slot in slots { slot.plays(cycle, sound) == 0 } by {
+      prove slot.item.voices.value() == 0 by {
+        prove slot.item.voices.value() <= slot_voices(slots)
+      }
+
+      no_voice_is_silence(slot.item, located(sound, slot.timing(cycle)))
+    }
+  }
+
+  if pattern.node is :retimed(grid, inner) {
+    no_voice_is_silence(inner, located(sound, grid.value()))
+  }
+
+  if pattern.node is :reversed(inner) {
+    no_voice_is_silence(inner, located(sound, timeline.mirror(cycle)))
+  }
+
+  if pattern.node is :varied(variation) {
+    no_voice_is_silence(variation.changed, sound)
+    no_voice_is_silence(variation.usual, sound)
+  }
+}
+
+proof fn nesting_locates_twice<T: Owned + Copy>(outer: Timing, inner: Timing) {
+  claim every sound: Sound<T> {
+    identical(located(sound, outer.nest(inner)), located(located(sound, outer), inner))
+  } by {
+    outer.nests_instant(inner, sound.instant)
+    outer.nests_interval(inner, sound.whole)
+  }
+}
+
+proof fn cycle_lies_at<T: Owned + Copy>(timing: Timing, cycle: Int) {
+  spec times = timing.times(whole_cycle(cycle))
+  claim every sound: Sound<T> {
+    times.holds(sound.instant) == (timing.locate(sound.instant).cycle() == cycle)
+      and (times == sound.whole) == (timing.positions(sound.whole) == whole_cycle(cycle))
+  } by {
+    timing.times_hold(whole_cycle(cycle), sound.instant)
+    timeline.is_in_one_cycle(timing.locate(sound.instant), cycle)
+    timing.intervals_round_trip(sound.whole)
+    timing.intervals_round_trip(whole_cycle(cycle))
+  }
+}
+
+// The item's cycle lies exactly on the slot.
+proof fn slot_holds_its_cycle<T: Owned + Copy>(slot: Slot<T>, cycle: Int, instant: Instant) {
+  spec n = whole(cycle)
+  claim (slot.timing(cycle).locate(instant).cycle() == cycle)
+    == (instant.is_past(slot.start.value().plus(n)) and not instant.is_past(slot.limit().plus(n)))
+
+  (timing, start, share) = (slot.timing(cycle), slot.start.value(), slot.share.value())
+  prove timing.time_at(n) == start.plus(n) by {
+    unfold timing.time_at(n)
+    rational.minus_undoes_plus(n.plus(start), n.times(share))
+    rational.commutes(n, start)
+  }
+
+  prove timing.time_at(whole(cycle + 1)) == slot.limit().plus(n) by {
+    rational.whole_numbers(cycle, 1)
+    timing.advances(n, whole(1))
+    rational.zero_and_one(share)
+    rational.sum_regroups(start, n, share)
+    rational.sum_regroups(start, share, n)
+    rational.commutes(n, share)
+  }
+
+  timing.locates_past(instant, n)
+  timing.locates_past(instant, whole(cycle + 1))
+  timeline.is_in_one_cycle(timing.locate(instant), cycle)
+}
+
+// A slot plays nothing outside its cycle, and nothing in a window that it doesn't touch.
+proof fn slot_stays_in_place<T: Owned + Copy>(
+  slot: Slot<T>,
+  cycle: Int,
+  window: Interval,
+  sound: Sound<T>,
+) {
+  require not slot.start.value().is_below(whole(0)), not whole(1).is_below(slot.limit())
+  require window.holds(sound.instant)
+  claim slot.plays(cycle, sound) == 0
+    or (sound.instant.cycle() == cycle
+      and slot.touches(window.start.minus(whole(cycle)), window.end.minus(whole(cycle))))
+
+  n = whole(cycle)
+  unfold slot.plays(cycle, sound)
+  slot_holds_its_cycle(slot, cycle, sound.instant)
+  if slot.plays(cycle, sound) != 0 {
+    prove sound.instant.cycle() == cycle by {
+      timeline.is_in_one_cycle(sound.instant, cycle)
+      rational.sum_keeps_order(slot.start.value(), whole(0), n)
+      rational.sum_keeps_order(whole(1), slot.limit(), n)
+      rational.whole_numbers(0, cycle)
+      rational.whole_numbers(1, cycle)
+    }
+
+    rational.minus_undoes_plus(window.start, n)
+    rational.minus_undoes_plus(window.end, n)
+    rational.sum_keeps_order(window.start.minus(n), slot.limit(), n)
+    rational.sum_keeps_order(slot.start.value(), window.end.minus(n), n)
+  }
+}
+
+proof fn one_more_slot<T: Owned + Copy>(slots: [Slot<T>], first: Int, at: Int, cycle: Int) {
+  require 0 <= first <= at < slots.size
+  claim every sound: Sound<T> {
+    slots_play(slots[first..at + 1], cycle, sound)
+      == slots_play(slots[first..at], cycle, sound) + slots[at].plays(cycle, sound)
+  }
+}
+
+proof fn other_slots_are_silent<T: Owned + Copy>(
+  slots: [Slot<T>],
+  first: Int,
+  limit: Int,
+  cycle: Int,
+  timing: Timing,
+  window: Interval,
+) {
+  spec own = timing.positions(window)
+
+  require fill_a_cycle(slots), 0 <= first <= limit <= slots.size
+  require every i, slot in slots {
+    (first <= i < limit) == slot.touches(own.start.minus(whole(cycle)), own.end.minus(whole(cycle)))
+  }
+
+  claim every sound: Sound<T> {
+    if window.holds(sound.instant) {
+      slots_play(slots[first..limit], cycle, located(sound, timing))
+        == if timing.locate(sound.instant).cycle() == cycle {
+          slots_play(slots, cycle, located(sound, timing))
+        } else {
+          0
+        }
+    }
+  } by {
+    inside = located(sound, timing)
+    timing.positions_hold(window, sound.instant)
+    slots_are_in_order(slots)
+    prove every i, slot in slots {
+      slot.plays(cycle, inside) == 0 or (inside.instant.cycle() == cycle and first <= i < limit)
+    } by {
+      slot_stays_in_place(slot, cycle, own, inside)
+    }
+
+    prove slots_play(slots[..first], cycle, inside) == 0
+    prove slots_play(slots[limit..], cycle, inside) == 0
+  }
+}
+
+spec fn Variation.rounds(self) -> Timing {
+  Timing { origin: whole(@start), length: whole(@period) }
+}
+
+// A round has one cycle of the changed pattern, and then the usual one.
+proof fn round_has_two_parts<T: Owned + Copy>(variation: Variation<T>, timing: Timing, round: Int) {
+  spec rounds = timing.nest(variation.rounds())
+  spec switch = whole(round).plus(whole(1).over(whole(variation.period)))
+  claim every sound: Sound<T> {
+    is_here = rounds.locate(sound.instant).cycle() == round
+    is_changed = variation.changes(timing.locate(sound.instant).cycle())
+    rounds.times(timeline.between(whole(round), switch)).holds(sound.instant)
+        == (is_here and is_changed)
+      and rounds.times(timeline.between(switch, whole(round).plus(whole(1)))).holds(sound.instant)
+        == (is_here and not is_changed)
+  } by {
+    rounds.times_hold(timeline.between(whole(round), switch), sound.instant)
+    rounds.times_hold(timeline.between(switch, whole(round).plus(whole(1))), sound.instant)
+    timing.nests_instant(variation.rounds(), sound.instant)
+    round_in_own_time(variation, round, timing.locate(sound.instant))
+  }
+}
+
+proof fn round_in_own_time<T: Owned + Copy>(variation: Variation<T>, round: Int, instant: Instant) {
+  spec position = variation.rounds().locate(instant)
+  spec switch = whole(round).plus(whole(1).over(whole(variation.period)))
+  spec is_changed = variation.changes(instant.cycle())
+  claim timeline.between(whole(round), switch).holds(position)
+    == (position.cycle() == round and is_changed)
+  claim timeline.between(switch, whole(round).plus(whole(1))).holds(position)
+    == (position.cycle() == round and not is_changed)
+
+  (rounds, period) = (variation.rounds(), variation.period)
+  first = variation.start + round * period
+  rational.whole_numbers(round, 1)
+  prove rounds.time_at(whole(round)) == whole(first) by {
+    unfold rounds.time_at(whole(round))
+    rational.whole_numbers(round, period)
+    rational.whole_numbers(variation.start, round * period)
+  }
+
+  prove rounds.time_at(switch) == whole(first + 1) by {
+    rounds.advances(whole(round), whole(1).over(whole(period)))
+    rational.over_undoes_times(whole(1), whole(period))
+    rational.whole_numbers(first, 1)
+  }
+
+  prove rounds.time_at(whole(round + 1)) == whole(first + period) by {
+    rounds.advances(whole(round), whole(1))
+    rational.whole_numbers(1, period)
+    rational.whole_numbers(first, period)
+  }
+
+  prove whole(round).is_below(switch) and not whole(round + 1).is_below(switch) by {
+    rounds.keeps_order(whole(round), switch)
+    rounds.keeps_order(whole(round + 1), switch)
+    rational.whole_numbers(first, first + 1)
+    rational.whole_numbers(first + period, first + 1)
+  }
+
+  prove position.is_past(whole(round)) == (instant.cycle() >= first) by {
+    rounds.locates_past(instant, whole(round))
+    timeline.is_past_whole(instant, first)
+  }
+
+  prove position.is_past(switch) == (instant.cycle() > first) by {
+    rounds.locates_past(instant, switch)
+    timeline.is_past_whole(instant, first + 1)
+  }
+
+  prove position.is_past(whole(round + 1)) == (instant.cycle() >= first + period) by {
+    rounds.locates_past(instant, whole(round + 1))
+    timeline.is_past_whole(instant, first + period)
+  }
+
+  timeline.is_in_one_cycle(position, round)
+  if first <= instant.cycle() < first + period {
+    one_multiple_a_round(round, period, instant.cycle() - first)
+  }
+}
+
+proof fn one_multiple_a_round(round: Int, period: Int, offset: Int) {
+  require 0 <= offset < period
+  claim ((round * period + offset) % period == 0) == (offset == 0)
+}
