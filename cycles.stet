@@ -75,7 +75,12 @@ type Variation<T: Owned + Copy> {
 pub data Event<T: Owned + Copy> { value: T, whole: Span, part: Span }
 
 // Whether the event begins here. If not, this part continues it.
-pub fn Event.is_beginning(self) -> Bool { @part.start == @whole.start }
+pub fn Event.is_beginning(self) -> Bool {
+  claim result == (@part.start.value() == @whole.start.value())
+
+  proof @part.start.equals_by_value(@whole.start)
+  @part.start == @whole.start
+}
 
 // Prints as "kick 0..1", or as "kick 0..1/2 of 0..1" if only a part is visible.
 pub Event<T: Owned + Copy + Shown> is Shown {
@@ -245,7 +250,14 @@ pub fn Pattern.map<T: Owned + Copy, U: Owned + Copy, E>(
 pub fn Pattern.query(self, span: Span) -> List<Event<T>> {
   claim every event in result { event.is_visible_in(span) }
 
-  var search = Search<T> { span }
+  // At each instant of the span, the events are just those that the pattern plays.
+  claim every sound: Sound<T> {
+    times_shown(result, sound) == if span.holds(sound.instant) { @plays(sound) } else { 0 }
+  } by {
+    timeline.unchanged_moves_nothing(sound.whole, sound.instant)
+  }
+
+  var search = Search<T> { pattern: proof_only(self), span }
   search.collect(self, Integer(0), Grid.unit(), span)
   search.into_events()
 }
@@ -253,6 +265,14 @@ pub fn Pattern.query(self, span: Span) -> List<Event<T>> {
 // The events that begin in a span, which are the ones for a player to start.
 pub fn Pattern.beginnings(self, span: Span) -> List<Event<T>> {
   claim every event in result { span.includes(event.whole.start) }
+
+  // An event is listed once for each layer that plays its first instant, if that's in the span.
+  claim every sound: Sound<T> {
+    times_listed(result, sound)
+      == if span.holds(sound.at_start().instant) { @plays(sound.at_start()) } else { 0 }
+  } by {
+    beginnings_show_their_start(@query(span), span, sound)
+  }
 
   @query(span).filter(event => event.is_beginning())
 }

@@ -64,7 +64,30 @@ spec fn mirrored<T: Owned + Copy>(sound: Sound<T>) -> Sound<T> {
   located(sound, timeline.mirror(sound.instant.cycle()))
 }
 
-// Whether the sound is of this event, and is heard during its visible part.
+// The same event, heard as it begins.
+pub spec fn Sound.at_start(self) -> Sound<T> {
+  Sound { ..self, instant: Instant { time: @whole.start, is_just_after: true } }
+}
+
+// Whether the event has this sound's value and full extent.
+pub spec fn Event.makes(self, sound: Sound<T>) -> Bool {
+  identical(@value, sound.value) and @whole.value() == sound.whole
+}
+
 pub spec fn Event.shows(self, sound: Sound<T>) -> Bool {
-  identical(@value, sound.value) and @whole.value() == sound.whole and @part.holds(sound.instant)
+  @makes(sound) and @part.holds(sound.instant)
+}
+
+// How many of the events have this sound's value and full extent.
+pub spec fn times_listed<T: Owned + Copy>(events: [Event<T>], sound: Sound<T>) -> Int {
+  opaque
+
+  events.count(event => event.makes(sound))
+}
+
+// How many of those are visible at the sound's instant.
+pub spec fn times_shown<T: Owned + Copy>(events: [Event<T>], sound: Sound<T>) -> Int {
+  opaque
+
+  events.count(event => event.shows(sound))
 }

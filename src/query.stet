@@ -5,15 +5,20 @@ part of cycles
 // A pattern that's worked out a cycle at a time cuts a longer event into pieces.
 type Piece<T: Owned + Copy> { voice: Integer, event: Event<T> }
 
-// The pieces that a query of `span` has found so far.
-type Search<T: Owned + Copy> { span: Span, found: List<Piece<T>> = [] }
-  claim every piece in @found { piece.event.is_visible_in(@span) }
+// The pieces that a query of `span` has found so far, in `pattern`.
+type Search<T: Owned + Copy> {
+  pattern: ProofOnly<Pattern<T>>,
+  span: Span,
+  found: List<Piece<T>> = [],
+}
+  claim every piece in @found { piece.is_from(@pattern, @span) }
 
 // Adds the pieces that are visible through `window`, when the pattern's cycles lie on `grid`. The
 // pattern's voices are numbered from `voice`.
 // allow(may-not-terminate): each call is for a smaller part of a pattern that the caller built.
 fn Search.collect(edit self, pattern: Pattern<T>, voice: Integer, grid: Grid, window: Span) {
   proved require window.is_inside(@span)
+  proved require @numbers(voice, (at, value) => pattern.has_voice(at, value))
   claim @has_added(old self, grid, window, sound => pattern.plays(sound))
 
   // Otherwise a long or very fast silence would be searched cycle by cycle.
@@ -26,7 +31,10 @@ fn Search.collect(edit self, pattern: Pattern<T>, voice: Integer, grid: Grid, wi
   }
 
   match pattern.node {
-    :repeated(value) => @collect_repeats(value, voice, grid, window)
+    :repeated(value) => {
+      proof @numbers_one(pattern, voice, Voice { number: voice.value(), value })
+      @collect_repeats(value, voice, grid, window)
+    }
     :stacked(layers) => @collect_layers(layers, voice, grid, window)
     :divided(slots) => @collect_slots(slots, voice, grid, window)
     :retimed(timing, inner) => {
@@ -40,6 +48,7 @@ fn Search.collect(edit self, pattern: Pattern<T>, voice: Integer, grid: Grid, wi
 
 fn Search.collect_repeats(edit self, value: T, voice: Integer, grid: Grid, window: Span) {
   proved require window.is_inside(@span)
+  proved require @pattern.has_voice(voice.value(), value)
   claim @has_added(old self, grid, window, sound => repeat_plays(value, sound))
 
   for cycle in grid.cycles(window) {
@@ -54,12 +63,13 @@ fn Search.collect_repeats(edit self, value: T, voice: Integer, grid: Grid, windo
 }
 
 fn Search.add(edit self, take piece: Piece<T>) {
-  proved require piece.event.is_visible_in(@span)
-  claim @span == old @span
+  proved require piece.is_from(@pattern, @span)
+  claim @carries_on(old self)
   claim every sound: Sound<T> {
-    @count(sound) == (old self).count(sound) + if piece.event.shows(sound) { 1 } else { 0 }
+    @count(sound) == (old self).count(sound) + Int(piece.event.shows(sound))
   }
 
+  proof one_more_piece(@found + [piece], @found.size)
   @found.push(piece)
 }
 
@@ -71,11 +81,13 @@ fn Search.collect_layers(
   window: Span,
 ) {
   proved require window.is_inside(@span)
+  proved require @numbers(voice, (at, value) => layers_have_voice(layers, at, value))
   claim @has_added(old self, grid, window, sound => layers_play(layers, sound))
 
   var layer_voice = copy voice
   for at, layer in layers {
     invariant @has_added(old self, grid, window, sound => layers_play(layers[..at], sound))
+    invariant layer_voice.value() == voice.value() + layer_voices(layers[..at])
 
     @collect(layer, layer_voice, grid, window)
     layer_voice = layer_voice.add(layer.voices)
@@ -90,6 +102,7 @@ fn Search.collect_backward(
   window: Span,
 ) {
   proved require window.is_inside(@span)
+  proved require @numbers(voice, (at, value) => pattern.has_voice(at, value))
   claim @has_added(old self, grid, window, sound => pattern.plays(mirrored(sound)))
 
   for cycle in grid.cycles(window) {
@@ -105,6 +118,7 @@ fn Search.collect_backward(
 
 fn Search.collect_slots(edit self, slots: [Slot<T>], voice: Integer, grid: Grid, window: Span) {
   proved require window.is_inside(@span) and fill_a_cycle(slots)
+  proved require @numbers(voice, (at, value) => slots_have_voice(slots, at, value))
   claim @has_added(old self, grid, window, sound => slots_play(slots, sound.instant.cycle(), sound))
 
   positions = grid.positions(window)
@@ -188,13 +202,14 @@ fn Search.collect_rounds(
   window: Span,
 ) {
   proved require window.is_inside(@span)
+  proved require @numbers(voice, (at, value) => variation.has_voice(at, value))
   claim @has_added(old self, grid, window, sound => variation.plays(sound))
 
   Variation { start, period, changed, usual } = variation
   rounds = grid.nest(Grid(Fraction(start), Fraction(period)))
   for round in rounds.cycles(window) {
     invariant _rest.covers(rounds, window)
-    invariant @span == old @span and every sound: Sound<T> {
+    invariant @carries_on(old self) and every sound: Sound<T> {
       @count(sound)
         == (old self).count(sound)
           + if window.holds(sound.instant)
@@ -220,22 +235,35 @@ fn Search.collect_rounds(
 // Puts the pieces in order of time, and joins each to the one that it carries on from.
 fn Search.into_events(take self) -> List<Event<T>> {
   claim every event in result { event.is_visible_in(old @span) }
+  claim every sound: Sound<T> { times_shown(result, sound) == (old self).count(sound) }
 
-  spec span = @span
+  spec search = self
   var pieces = take @found
   pieces.sort_with((a, b) => a.event.part.start.is_before(b.event.part.start))
+  spec sorted = pieces
+  proof sorting_loses_nothing(search, sorted)
 
   var events = List<Event<T>>()
 
   // For each voice, the index of the last event to be cut off.
   var unfinished = Map<Integer, Size>()
-  for Piece { voice, event } in take pieces {
-    invariant every done in events { done.is_visible_in(span) }
+  for done, Piece { voice, event } in take pieces {
+    invariant every kept in events { kept.is_visible_in(search.span) }
+    invariant every sound: Sound<T> {
+      times_shown(events, sound) == pieces_shown(sorted[..done], sound)
+    }
 
+    invariant every cut_voice, at in unfinished {
+      at < events.size and search.pattern.has_voice(cut_voice.value(), events[at].value)
+    }
+
+    proof one_more_piece(sorted, done)
     if unfinished.get(voice) is some(at) and event.continues(events[at]) {
-      events[at].part = Span(events[at].part.start, event.part.end)
+      proof a_voice_has_one_value(search.pattern, voice.value(), event.value, events[at].value)
+      lengthen(edit events, at, event)
     } else {
       if event.part.end != event.whole.end { unfinished[voice] = events.size }
+      proof one_more_event(events, event)
       events.push(event)
     }
   }
@@ -243,6 +271,34 @@ fn Search.into_events(take self) -> List<Event<T>> {
   events
 }
 
+fn lengthen<T: Owned + Copy>(edit events: List<Event<T>>, at: Size, next: Event<T>) {
+  proved require at < events.size
+  proved require next.continues(events[at]) and identical(next.value, events[at].value)
+  claim events.size == old events.size
+  claim identical(events, (old events).with_item_at(at, Event {
+    ..old events[at],
+    part: events[at].part,
+  }))
+
+  claim identical(events[at].part.start, old events[at].part.start)
+  claim identical(events[at].part.end, next.part.end)
+  claim every sound: Sound<T> {
+    times_shown(events, sound) == times_shown(old events, sound) + Int(next.shows(sound))
+  } by {
+    prove Int(events[at].shows(sound))
+      == Int((old events)[at].shows(sound)) + Int(next.shows(sound))
+    count_with(old events, at, events[at], event => event.shows(sound))
+  }
+
+  events[at].part = Span(events[at].part.start, next.part.end)
+}
+
 fn Event.continues(self, earlier: Event<T>) -> Bool {
+  claim result
+    == (@whole.value() == earlier.whole.value() and @part.start.value() == earlier.part.end.value())
+
+  proof @whole.start.equals_by_value(earlier.whole.start)
+  proof @whole.end.equals_by_value(earlier.whole.end)
+  proof @part.start.equals_by_value(earlier.part.end)
   @whole == earlier.whole and @part.start == earlier.part.end
 }

@@ -2,10 +2,36 @@
 
 part of cycles
 
+spec fn Piece.is_from(self, pattern: Pattern<T>, span: Span) -> Bool {
+  @event.is_visible_in(span) and pattern.has_voice(@voice.value(), @event.value)
+}
+
+spec fn Search.carries_on(self, earlier: Search<T>) -> Bool {
+  @span == earlier.span and identical(@pattern, earlier.pattern)
+}
+
+// The numbers of voices can outgrow an `every` over Int, but not one over this.
+spec data Voice<T: Owned + Copy> { number: Int, value: T }
+
+// Whether the voices of some part of the searched pattern are numbered from `first`.
+spec fn Search.numbers(self, first: Integer, has_voice: fn(Int, T) -> Bool) -> Bool {
+  every voice: Voice<T> {
+    if has_voice(voice.number - first.value(), voice.value) {
+      @pattern.has_voice(voice.number, voice.value)
+    }
+  }
+}
+
 spec fn Search.count(self, sound: Sound<T>) -> Int {
   opaque
 
-  @found.count(piece => piece.event.shows(sound))
+  pieces_shown(@found, sound)
+}
+
+spec fn pieces_shown<T: Owned + Copy>(pieces: [Piece<T>], sound: Sound<T>) -> Int {
+  opaque
+
+  pieces.count(piece => piece.event.shows(sound))
 }
 
 // Whether the search has added to `earlier` just the sounds in `window`, each as often as it's
@@ -17,7 +43,7 @@ spec fn Search.has_added(
   window: Span,
   plays: fn(Sound<T>) -> Int,
 ) -> Bool {
-  @span == earlier.span and every sound: Sound<T> {
+  @carries_on(earlier) and every sound: Sound<T> {
     @count(sound)
       == earlier.count(sound)
         + if window.holds(sound.instant) { plays(located(sound, grid.value())) } else { 0 }
@@ -287,4 +313,55 @@ proof fn round_in_own_time<T: Owned + Copy>(variation: Variation<T>, round: Int,
 proof fn one_multiple_a_round(round: Int, period: Int, offset: Int) {
   require 0 <= offset < period
   claim ((round * period + offset) % period == 0) == (offset == 0)
+}
+
+proof fn sorting_loses_nothing<T: Owned + Copy>(search: Search<T>, sorted: [Piece<T>]) {
+  require is_permutation(sorted, search.found)
+  claim every piece in sorted { piece.is_from(search.pattern, search.span) }
+  claim every sound: Sound<T> { pieces_shown(sorted, sound) == search.count(sound) } by {
+    unfold search.count(sound)
+    permutation_sum(sorted, search.found, piece => Int(piece.event.shows(sound)))
+  }
+}
+
+proof fn Search.numbers_one(self, part: Pattern<T>, first: Integer, voice: Voice<T>) {
+  require @numbers(first, (at, own) => part.has_voice(at, own))
+  claim if part.has_voice(voice.number - first.value(), voice.value) {
+    @pattern.has_voice(voice.number, voice.value)
+  }
+}
+
+proof fn one_more_piece<T: Owned + Copy>(pieces: [Piece<T>], at: Int) {
+  require 0 <= at < pieces.size
+  claim every sound: Sound<T> {
+    pieces_shown(pieces[..at + 1], sound)
+      == pieces_shown(pieces[..at], sound) + Int(pieces[at].event.shows(sound))
+  }
+}
+
+proof fn one_more_event<T: Owned + Copy>(events: [Event<T>], event: Event<T>) {
+  claim every sound: Sound<T> {
+    times_shown(events + [event], sound) == times_shown(events, sound) + Int(event.shows(sound))
+  } by {
+    unfold times_shown(events + [event], sound)
+    unfold times_shown(events, sound)
+  }
+}
+
+proof fn beginnings_show_their_start<T: Owned + Copy>(
+  events: [Event<T>],
+  span: Span,
+  sound: Sound<T>,
+) {
+  require every event in events { event.is_visible_in(span) }
+  claim times_listed(events.filter(event => event.is_beginning()), sound)
+    == times_shown(events, sound.at_start())
+
+  unfold times_listed(events.filter(event => event.is_beginning()), sound)
+  unfold times_shown(events, sound.at_start())
+  prove every event in events {
+    event.shows(sound.at_start()) == (event.is_beginning() and event.makes(sound))
+  } by {
+    event.part.start.equals_by_value(event.whole.start)
+  }
 }

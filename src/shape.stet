@@ -20,6 +20,87 @@ spec fn slot_voices<T: Owned + Copy>(slots: [Slot<T>]) -> Int {
   slots.sum(slot => slot.item.voices.value())
 }
 
+// Whether the pattern has a voice with this number, which plays this value.
+spec fn Pattern.has_voice(self, voice: Int, value: T) -> Bool {
+  opaque
+
+  match @node {
+    :repeated(own) => voice == 0 and identical(own, value)
+    :stacked(layers) => layers_have_voice(layers, voice, value)
+    :divided(slots) => slots_have_voice(slots, voice, value)
+    :retimed(_, inner) | :reversed(inner) => inner.has_voice(voice, value)
+    :varied(variation) => variation.has_voice(voice, value)
+  }
+}
+
+spec fn layers_have_voice<T: Owned + Copy>(layers: [Pattern<T>], voice: Int, value: T) -> Bool {
+  any i, layer in layers { layer.has_voice(voice - layer_voices(layers[..i]), value) }
+}
+
+spec fn slots_have_voice<T: Owned + Copy>(slots: [Slot<T>], voice: Int, value: T) -> Bool {
+  any slot in slots {
+    slot.item.has_voice(voice - slot.voices_before.value(), value)
+  }
+}
+
+spec fn Variation.has_voice(self, voice: Int, value: T) -> Bool {
+  @changed.has_voice(voice, value) or @usual.has_voice(voice - @changed.voices.value(), value)
+}
+
+// So joining the pieces of one voice never changes an event's value.
+proof fn a_voice_has_one_value<T: Owned + Copy>(pattern: Pattern<T>, voice: Int, a: T, b: T) {
+  claim pattern.voice_is_one(voice, a, b)
+
+  unfold pattern.has_voice(voice, a)
+  unfold pattern.has_voice(voice, b)
+  if pattern.node is :stacked(layers) {
+    prove every i, layer in layers {
+      layer.voice_is_one(voice - layer_voices(layers[..i]), a, b)
+    } by {
+      a_voice_has_one_value(layer, voice - layer_voices(layers[..i]), a, b)
+    }
+
+    voices_follow_on(layers, layer => layer.voices.value())
+  }
+
+  if pattern.node is :divided(slots) {
+    prove every slot in slots {
+      slot.item.voice_is_one(voice - slot.voices_before.value(), a, b)
+    } by {
+      a_voice_has_one_value(slot.item, voice - slot.voices_before.value(), a, b)
+    }
+
+    voices_follow_on(slots, slot => slot.item.voices.value())
+  }
+
+  if pattern.node is :retimed(_, inner) | :reversed(inner) {
+    a_voice_has_one_value(inner, voice, a, b)
+  }
+
+  if pattern.node is :varied(variation) {
+    a_voice_has_one_value(variation.changed, voice, a, b)
+    a_voice_has_one_value(variation.usual, voice - variation.changed.voices.value(), a, b)
+  }
+}
+
+proof fn voices_follow_on<P: Exact>(parts: [P], voices: fn(P) -> Int) {
+  require every part in parts { voices(part) >= 0 }
+  claim every i, part in parts {
+    0 <= parts[..i].sum(voices) and parts[..i].sum(voices) + voices(part) <= parts.sum(voices)
+  }
+
+  claim every j in 0..parts.size {
+    every i in 0..j {
+      parts[..i].sum(voices) + voices(parts[i]) <= parts[..j].sum(voices)
+    }
+  }
+}
+
+spec fn Pattern.voice_is_one(self, voice: Int, a: T, b: T) -> Bool {
+  (is_a, is_b) = (@has_voice(voice, a), @has_voice(voice, b))
+  (if is_a or is_b { 0 <= voice < @voices.value() }) and (if is_a and is_b { identical(a, b) })
+}
+
 spec fn Slot.limit(self) -> Rational { @start.value().plus(@share.value()) }
 
 spec fn Slot.touches(self, from: Rational, to: Rational) -> Bool {
