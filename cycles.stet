@@ -95,10 +95,18 @@ pub spec fn Event.is_visible_in(self, span: Span) -> Bool {
 }
 
 // One event in each cycle, which lasts the whole cycle.
-pub fn repeat<T: Owned + Copy>(take value: T) -> Pattern<T> { from_node(:repeated(value)) }
+pub fn repeat<T: Owned + Copy>(take value: T) -> Pattern<T> {
+  claim every sound: Sound<T> { result.plays(sound) == repeat_plays(old value, sound) }
+
+  from_node(:repeated(value))
+}
 
 // No events at all. Among other patterns, it's a rest.
-pub fn silence<T: Owned + Copy>() -> Pattern<T> { stack<T>([]) }
+pub fn silence<T: Owned + Copy>() -> Pattern<T> {
+  claim every sound: Sound<T> { result.plays(sound) == 0 }
+
+  stack<T>([])
+}
 
 // Divides each cycle equally among some values.
 pub fn steps<T: Owned + Copy>(values: [T]) -> Pattern<T> {
@@ -157,6 +165,8 @@ pub fn alternate<T: Owned + Copy>(items: [Pattern<T>]) -> Pattern<T> {
 
 // Plays all the layers at once.
 pub fn stack<T: Owned + Copy>(layers: [Pattern<T>]) -> Pattern<T> {
+  claim every sound: Sound<T> { result.plays(sound) == layers_play(layers, sound) }
+
   from_node(:stacked(copy layers))
 }
 
@@ -173,8 +183,11 @@ pub fn Pattern.early(self, shift: Fraction) -> Pattern<T> { @late(shift.neg()) }
 pub fn Pattern.late(self, shift: Fraction) -> Pattern<T> { @retimed(Grid(shift, Fraction(1))) }
 
 fn Pattern.retimed(self, grid: Grid) -> Pattern<T> {
+  claim every sound: Sound<T> { result.plays(sound) == @plays(located(sound, grid.value())) }
+
   // Timings are combined, so that a live tool can adjust a pattern forever without it growing.
   if @node is :retimed(timing, inner) {
+    proof nesting_locates_twice<T>(grid.value(), timing.value())
     from_node(:retimed(grid.nest(timing), inner))
   } else {
     from_node(:retimed(grid, self))
@@ -183,6 +196,10 @@ fn Pattern.retimed(self, grid: Grid) -> Pattern<T> {
 
 // Plays each cycle backward. The cycles themselves stay in order.
 pub fn Pattern.reversed(self) -> Pattern<T> {
+  claim every sound: Sound<T> { result.plays(sound) == @plays(mirrored(sound)) } by {
+    mirroring_undoes_itself(sound)
+  }
+
   if @node is :reversed(inner) { inner } else { from_node(:reversed(self)) }
 }
 
@@ -196,6 +213,17 @@ pub fn Pattern.every_nth<T: Owned + Copy, E>(
   change: fn(Pattern<T>) -> Pattern<T> fails E,
   including: Int = -1,
 ) -> Pattern<T> fails E {
+  claim if succeeds and change(self) returns version {
+    every sound: Sound<T> {
+      result.plays(sound)
+        == if (sound.instant.cycle() - including) % period == 0 {
+          version.plays(sound)
+        } else {
+          @plays(sound)
+        }
+    }
+  }
+
   changed = change(self)
   if period == 1 { return changed }
   from_node(:varied(Variation { start: including, period, changed, usual: self }))

@@ -110,6 +110,16 @@ proof fn nesting_locates_twice<T: Owned + Copy>(outer: Timing, inner: Timing) {
   }
 }
 
+pub proof fn mirroring_undoes_itself<T: Owned + Copy>(sound: Sound<T>) {
+  claim identical(mirrored(mirrored(sound)), sound)
+
+  mirror = timeline.mirror(sound.instant.cycle())
+  timeline.mirror_keeps_its_cycle(sound.instant.cycle(), sound.instant)
+  timeline.mirror_undoes_itself(sound.instant.cycle())
+  nesting_locates_twice<T>(mirror, mirror)
+  timeline.unchanged_moves_nothing(sound.whole, sound.instant)
+}
+
 proof fn cycle_lies_at<T: Owned + Copy>(timing: Timing, cycle: Int) {
   spec times = timing.times(whole_cycle(cycle))
   claim every sound: Sound<T> {

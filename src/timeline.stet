@@ -179,6 +179,31 @@ pub proof fn Timing.intervals_round_trip(self, interval: Interval) {
   @round_trips(interval.end)
 }
 
+// Locating undoes placing, whichever way the timing runs.
+pub proof fn Timing.takes_back(
+  self,
+  own: Interval,
+  position: Instant,
+  times: Interval,
+  instant: Instant,
+) {
+  spec (start, end) = (@origin.plus(own.start.times(@length)), @origin.plus(own.end.times(@length)))
+
+  require (times.start, times.end) == if @runs_forward() { (start, end) } else { (end, start) }
+  require instant.time == @origin.plus(position.time.times(@length))
+  require instant.is_just_after == (position.is_just_after == @runs_forward())
+
+  claim @positions(times) == own and @locate(instant) == position
+
+  unfold @time_at(own.start)
+  unfold @time_at(own.end)
+  unfold @time_at(position.time)
+  unfold @times(own)
+  unfold @locate(instant)
+  @intervals_round_trip(own)
+  @round_trips(position.time)
+}
+
 pub proof fn Timing.positions_hold(self, times: Interval, instant: Instant) {
   claim @positions(times).holds(@locate(instant)) == times.holds(instant)
 
@@ -265,4 +290,31 @@ pub proof fn unchanged_keeps(time: Rational) {
   unfold unchanged().time_at(time)
   rational.zero_and_one(time)
   unchanged().round_trips(time)
+}
+
+pub proof fn mirror_keeps_its_cycle(n: Int, instant: Instant) {
+  claim (mirror(n).locate(instant).cycle() == n) == (instant.cycle() == n)
+
+  mirror_of_whole(n, n)
+  mirror_of_whole(n, n + 1)
+  mirror(n).locates_past(instant, whole(n))
+  mirror(n).locates_past(instant, whole(n + 1))
+  is_in_one_cycle(instant, n)
+  is_in_one_cycle(mirror(n).locate(instant), n)
+}
+
+pub proof fn mirror_undoes_itself(cycle: Int) {
+  claim mirror(cycle).nest(mirror(cycle)) == unchanged()
+
+  unfold mirror(cycle).nest(mirror(cycle))
+  mirror_of_whole(cycle, 2 * cycle + 1)
+  rational.whole_numbers(-1, -1)
+}
+
+proof fn mirror_of_whole(cycle: Int, n: Int) {
+  claim mirror(cycle).time_at(whole(n)) == whole(2 * cycle + 1 - n)
+
+  unfold mirror(cycle).time_at(whole(n))
+  rational.whole_numbers(n, -1)
+  rational.whole_numbers(2 * cycle + 1, -n)
 }
