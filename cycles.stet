@@ -37,6 +37,7 @@ pub type Pattern<T: Owned + Copy> {
   voices: Integer,
 }
   claim if @node is :reversed(inner) { inner.node is not :reversed(..) and @voices == inner.voices }
+  claim @node.has_one_timing()
   claim @voices.value() == @node.voice_count() and @voices.value() >= 0
   claim if @node is :divided(slots) { fill_a_cycle(slots) }
 
@@ -171,27 +172,45 @@ pub fn stack<T: Owned + Copy>(layers: [Pattern<T>]) -> Pattern<T> {
 }
 
 // Fits `factor` cycles of the pattern into each cycle.
-pub fn Pattern.fast(self, factor: Positive) -> Pattern<T> { @slow(Fraction(1).div(factor)) }
+pub fn Pattern.fast(self, factor: Positive) -> Pattern<T> {
+  claim result.retimes(self, timeline.squeeze(factor.value()))
+
+  @slow(Fraction(1).div(factor))
+}
 
 // Stretches each cycle of the pattern over `factor` cycles.
-pub fn Pattern.slow(self, factor: Positive) -> Pattern<T> { @retimed(Grid(Fraction(0), factor)) }
+pub fn Pattern.slow(self, factor: Positive) -> Pattern<T> {
+  claim result.retimes(self, timeline.stretch(factor.value()))
+
+  @retimed(Grid(Fraction(0), factor))
+}
 
 // Makes everything happen sooner, by a number of cycles.
-pub fn Pattern.early(self, shift: Fraction) -> Pattern<T> { @late(shift.neg()) }
+pub fn Pattern.early(self, shift: Fraction) -> Pattern<T> {
+  claim result.retimes(self, timeline.delay(shift.value().negated()))
+
+  @late(shift.neg())
+}
 
 // Makes everything happen later, by a number of cycles.
-pub fn Pattern.late(self, shift: Fraction) -> Pattern<T> { @retimed(Grid(shift, Fraction(1))) }
+pub fn Pattern.late(self, shift: Fraction) -> Pattern<T> {
+  claim result.retimes(self, timeline.delay(shift.value()))
+
+  @retimed(Grid(shift, Fraction(1)))
+}
 
 fn Pattern.retimed(self, grid: Grid) -> Pattern<T> {
-  claim every sound: Sound<T> { result.plays(sound) == @plays(located(sound, grid.value())) }
+  claim result.retimes(self, grid.value()) by { timeline.unchanged_nests(grid.value()) }
 
   // Timings are combined, so that a live tool can adjust a pattern forever without it growing.
-  if @node is :retimed(timing, inner) {
-    proof nesting_locates_twice<T>(grid.value(), timing.value())
-    from_node(:retimed(grid.nest(timing), inner))
-  } else {
-    from_node(:retimed(grid, self))
-  }
+  if @node is :retimed(timing, inner) { inner.on_grid(grid.nest(timing)) } else { @on_grid(grid) }
+}
+
+// A timing that changes nothing is dropped, so undoing a change gives back the very same pattern.
+fn Pattern.on_grid(self, grid: Grid) -> Pattern<T> {
+  proved require @node is not :retimed(..)
+
+  if grid.is_unit() { self } else { from_node(:retimed(grid, self)) }
 }
 
 // Plays each cycle backward. The cycles themselves stay in order.
@@ -264,7 +283,7 @@ pub fn Pattern.map<T: Owned + Copy, U: Owned + Copy, E>(
 
       :divided(mapped)
     }
-    :retimed(timing, inner) => :retimed(timing, inner.map(change))
+    :retimed(timing, inner) => return inner.map(change).retimed(timing)
     :reversed(inner) => return inner.map(change).reversed()
     :varied(Variation { start, period, changed, usual }) =>
       :varied(Variation { start, period, changed: changed.map(change), usual: usual.map(change) })
@@ -307,6 +326,7 @@ pub fn Pattern.beginnings(self, span: Span) -> List<Event<T>> {
 
 fn from_node<T: Owned + Copy>(take node: Node<T>) -> Pattern<T> {
   proved require if node is :reversed(inner) { inner.node is not :reversed(..) }
+  proved require node.has_one_timing()
   proved require if node is :divided(slots) { fill_a_cycle(slots) }
 
   Pattern { voices: node.voices(), node: Frozen.of(node) }

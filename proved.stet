@@ -1,8 +1,10 @@
 // Laws about several calls. This file is only here for its proofs, and users can't import it.
 
-import ./cycles { Event, Pattern, Period, Sound, Span, times_listed, times_shown }
-import ./src/rational { whole }
-import ./src/timeline { Instant }
+import ./cycles {
+  Event, Fraction, Pattern, Period, Positive, Sound, Span, times_listed, times_shown,
+}
+import ./src/rational { Rational, whole }
+import ./src/timeline { Instant, squeeze, stretch }
 
 pub proof fn no_beginning_is_doubled(pattern: Pattern<Int>, first: Span, second: Span) {
   require first.end == second.start
@@ -74,6 +76,76 @@ pub proof fn reversing_mirrors_each_cycle(
   timeline.mirror(sound.instant.cycle())
     .takes_back(sound.whole, sound.instant, image.whole, image.instant)
   timeline.mirror_keeps_its_cycle(sound.instant.cycle(), image.instant)
+}
+
+pub proof fn equal_speed_changes_restore(pattern: Pattern<Int>, factor: Positive, span: Span) {
+  claim if pattern.fast(factor) returns faster and faster.slow(factor) returns back {
+    identical(back, pattern) and back.query(span) == pattern.query(span)
+  }
+
+  claim if pattern.slow(factor) returns slower and slower.fast(factor) returns back {
+    identical(back, pattern) and back.query(span) == pattern.query(span)
+  }
+
+  (squeezed, stretched) = (squeeze(factor.value()), stretch(factor.value()))
+  timeline.squeeze_undoes_stretch(factor.value())
+  if pattern.fast(factor) returns faster and faster.slow(factor) returns back {
+    cycles.opposite_timings_cancel(pattern, faster, back, squeezed, stretched)
+  }
+
+  if pattern.slow(factor) returns slower and slower.fast(factor) returns back {
+    cycles.opposite_timings_cancel(pattern, slower, back, stretched, squeezed)
+  }
+}
+
+// The law above would also hold if neither call did anything, so this says what they do.
+pub proof fn speed_scales_each_time(
+  pattern: Pattern<Int>,
+  factor: Positive,
+  sound: Sound<Int>,
+  image: Sound<Int>,
+) {
+  require is_moved(image, sound, time => time.times(factor.value()))
+  claim pattern.slow(factor).plays(image) == pattern.plays(sound)
+  claim pattern.fast(factor).plays(sound) == pattern.plays(image)
+
+  (squeezed, stretched) = (squeeze(factor.value()), stretch(factor.value()))
+  cycles.retiming_moves_each_sound(pattern.slow(factor), pattern, stretched)
+  cycles.retiming_moves_each_sound(pattern.fast(factor), pattern, squeezed)
+  rational.zero_and_one(image.whole.start)
+  rational.zero_and_one(image.whole.end)
+  rational.zero_and_one(image.instant.time)
+  stretched.takes_back(sound.whole, sound.instant, image.whole, image.instant)
+  timeline.squeeze_undoes_stretch(factor.value())
+  stretched.nests_instant(squeezed, image.instant)
+  stretched.nests_interval(squeezed, image.whole)
+  timeline.unchanged_moves_nothing(image.whole, image.instant)
+}
+
+pub proof fn a_shift_adds_to_each_time(
+  pattern: Pattern<Int>,
+  shift: Fraction,
+  sound: Sound<Int>,
+  image: Sound<Int>,
+) {
+  require is_moved(image, sound, time => time.plus(shift.value()))
+  claim pattern.late(shift).plays(image) == pattern.plays(sound)
+  claim pattern.early(shift).plays(sound) == pattern.plays(image)
+
+  (later, sooner) = (timeline.delay(shift.value()), timeline.delay(shift.value().negated()))
+  cycles.retiming_moves_each_sound(pattern.late(shift), pattern, later)
+  cycles.retiming_moves_each_sound(pattern.early(shift), pattern, sooner)
+  timeline.delay_adds(shift.value(), sound.whole.start)
+  timeline.delay_adds(shift.value(), sound.whole.end)
+  timeline.delay_adds(shift.value(), sound.instant.time)
+  later.takes_back(sound.whole, sound.instant, image.whole, image.instant)
+  sooner.takes_back(image.whole, image.instant, sound.whole, sound.instant)
+}
+
+spec fn is_moved(image: Sound<Int>, sound: Sound<Int>, move: fn(Rational) -> Rational) -> Bool {
+  image.value == sound.value
+    and (image.whole.start, image.whole.end) == (move(sound.whole.start), move(sound.whole.end))
+    and image.instant == Instant { ..sound.instant, time: move(sound.instant.time) }
 }
 
 // Generic code is only proved where it's called. These cover calls that the laws above don't make.

@@ -17,6 +17,14 @@ pub spec fn Grid.value(self) -> Timing {
   Timing { origin: @origin.value(), length: @length.value() }
 }
 
+pub proof fn Grid.is_known_by_value(self, other: Grid) {
+  require @value() == other.value()
+  claim identical(self, other)
+
+  @origin.equals_by_value(other.origin)
+  @length.equals_by_value(other.length)
+}
+
 // The grid whose cycle 0 starts at `origin` and lasts for `length`.
 pub fn Grid.new(origin: Fraction, length: Positive) -> Grid {
   claim result.value() == Timing { origin: origin.value(), length: length.value() }
@@ -29,6 +37,14 @@ pub fn Grid.unit() -> Grid {
   claim result.value() == timeline.unchanged()
 
   Grid(Fraction(0), Fraction(1))
+}
+
+pub fn Grid.is_unit(self) -> Bool {
+  claim result == (@value() == timeline.unchanged())
+
+  proof @origin.equals_by_value(Fraction(0))
+  proof @length.equals_by_value(Fraction(1))
+  @origin == Fraction(0) and @length == Fraction(1)
 }
 
 // Where the cycles of `inner` fall, if its times are this grid's positions.

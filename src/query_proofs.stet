@@ -110,7 +110,28 @@ proof fn nesting_locates_twice<T: Owned + Copy>(outer: Timing, inner: Timing) {
   }
 }
 
-pub proof fn mirroring_undoes_itself<T: Owned + Copy>(sound: Sound<T>) {
+internal proof fn retiming_moves_each_sound<T: Owned + Copy>(
+  moved: Pattern<T>,
+  original: Pattern<T>,
+  timing: Timing,
+) {
+  require moved.retimes(original, timing)
+  claim every sound: Sound<T> { moved.plays(sound) == original.plays(located(sound, timing)) } by {
+    unfold moved.retimes(original, timing)
+    nesting_locates_twice<T>(timing, original.timing())
+    plays_by_its_timing(moved, sound)
+    plays_by_its_timing(original, located(sound, timing))
+  }
+}
+
+proof fn plays_by_its_timing<T: Owned + Copy>(pattern: Pattern<T>, sound: Sound<T>) {
+  claim pattern.plays(sound) == pattern.untimed().plays(located(sound, pattern.timing()))
+
+  unfold pattern.plays(sound)
+  timeline.unchanged_moves_nothing(sound.whole, sound.instant)
+}
+
+internal proof fn mirroring_undoes_itself<T: Owned + Copy>(sound: Sound<T>) {
   claim identical(mirrored(mirrored(sound)), sound)
 
   mirror = timeline.mirror(sound.instant.cycle())

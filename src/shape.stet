@@ -2,6 +2,47 @@
 
 part of cycles
 
+// Timings in a row have been combined into one, and dropped if they cancel out.
+spec fn Node.has_one_timing(self) -> Bool {
+  if self is :retimed(grid, inner) {
+    inner.node is not :retimed(..) and grid.value() != timeline.unchanged()
+  }
+}
+
+spec fn Pattern.timing(self) -> Timing {
+  if @node is :retimed(grid, _) { grid.value() } else { timeline.unchanged() }
+}
+
+spec fn Pattern.untimed(self) -> Pattern<T> {
+  if @node is :retimed(_, inner) { inner } else { self }
+}
+
+// Whether this is `original` with its cycles laid on `timing`.
+internal spec fn Pattern.retimes(self, original: Pattern<T>, timing: Timing) -> Bool {
+  opaque
+
+  @timing() == timing.nest(original.timing()) and identical(@untimed(), original.untimed())
+}
+
+internal proof fn opposite_timings_cancel<T: Owned + Copy>(
+  original: Pattern<T>,
+  changed: Pattern<T>,
+  back: Pattern<T>,
+  first: Timing,
+  second: Timing,
+) {
+  require changed.retimes(original, first), back.retimes(changed, second)
+  require second.nest(first) == timeline.unchanged()
+  claim identical(back, original)
+
+  unfold changed.retimes(original, first)
+  unfold back.retimes(changed, second)
+  second.nests_either_way(first, original.timing())
+  timeline.unchanged_nests(original.timing())
+  back.voices.equals_by_value(original.voices)
+  if back.node is :retimed(a, _) and original.node is :retimed(b, _) { a.is_known_by_value(b) }
+}
+
 spec fn Node.voice_count(self) -> Int {
   match self {
     :repeated(_) => 1

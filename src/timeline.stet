@@ -318,3 +318,71 @@ proof fn mirror_of_whole(cycle: Int, n: Int) {
   rational.whole_numbers(n, -1)
   rational.whole_numbers(2 * cycle + 1, -n)
 }
+
+pub proof fn unchanged_nests(timing: Timing) {
+  claim unchanged().nest(timing) == timing and timing.nest(unchanged()) == timing
+
+  unfold unchanged().nest(timing)
+  unfold timing.nest(unchanged())
+  unfold timing.time_at(whole(0))
+  unchanged_keeps(timing.origin)
+  rational.zero_and_one(timing.length)
+  rational.zero_and_one(timing.origin)
+}
+
+pub proof fn Timing.nests_either_way(self, middle: Timing, inner: Timing) {
+  claim @nest(middle.nest(inner)) == @nest(middle).nest(inner)
+
+  unfold @nest(middle.nest(inner))
+  unfold middle.nest(inner)
+  unfold @nest(middle).nest(inner)
+  unfold @nest(middle)
+  @nests_time(middle, inner.origin)
+  rational.product_regroups(@length, middle.length, inner.length)
+}
+
+pub spec fn delay(shift: Rational) -> Timing { Timing { origin: shift, length: whole(1) } }
+
+pub proof fn delay_adds(shift: Rational, time: Rational) {
+  claim shift.plus(time.times(whole(1))) == time.plus(shift)
+  claim shift.negated().plus(time.plus(shift).times(whole(1))) == time
+
+  rational.zero_and_one(time)
+  rational.zero_and_one(time.plus(shift))
+  rational.commutes(shift, time)
+  rational.commutes(shift.negated(), time.plus(shift))
+  rational.minus_undoes_plus(time, shift)
+}
+
+// Makes each cycle last for `factor` cycles.
+pub spec fn stretch(factor: Rational) -> Timing {
+  require factor.top != 0
+
+  Timing { origin: whole(0), length: factor }
+}
+
+// Fits `factor` cycles into each one.
+pub spec fn squeeze(factor: Rational) -> Timing {
+  require factor.top != 0
+
+  proof rational.over_undoes_times(whole(1), factor)
+  proof rational.signs_multiply(whole(1).over(factor), factor)
+
+  stretch(whole(1).over(factor))
+}
+
+pub proof fn squeeze_undoes_stretch(factor: Rational) {
+  require factor.top != 0
+  claim stretch(factor).nest(squeeze(factor)) == unchanged()
+  claim squeeze(factor).nest(stretch(factor)) == unchanged()
+
+  unfold stretch(factor).nest(squeeze(factor))
+  unfold squeeze(factor).nest(stretch(factor))
+  unfold stretch(factor).time_at(whole(0))
+  unfold squeeze(factor).time_at(whole(0))
+  rational.over_undoes_times(whole(1), factor)
+  rational.commutes(whole(1).over(factor), factor)
+  rational.zero_and_one(factor)
+  rational.zero_and_one(whole(1).over(factor))
+  rational.zero_and_one(whole(0))
+}
