@@ -1,6 +1,10 @@
 # Notes
 
 ## Open questions about the spec
+- **Does "works out only the events that touch it" make every silent span cheap?** Taken as no: see
+  rule 6. `silence().every_nth(1_000_000_000_000, _ => repeat("a")).reversed().fast("100000000")`
+  has no events in 0..1, but its reversal takes 100 million steps there, which is minutes. Making
+  that cheap in general would mean finding a pattern's next event without walking to it.
 - **Which repetition is "every third"?** Taken as plain English: the third, the sixth and so on,
   which are cycles 2, 5, 8. TidalCycles changes cycles 0, 3, 6, so the caller can choose the first.
 - **What does reversing an endless pattern mean?** Each cycle is played backward, and the cycles
@@ -14,7 +18,13 @@
    both my span and the event's full extent.
 4. Reversing twice gives me the original events.
 5. Speeding up and slowing down equally gives me the original events.
-6. A query doesn't work through the time before my span, or the events outside it.
+6. A query doesn't work through the time before my span, or the events outside it. Exactly:
+   - Each part of a pattern is asked only about the time in my span at which it can be seen.
+   - In that time, a `repeat` or a reversal takes a step for each of its cycles, a sequence for each
+     of its slots, and an `every_nth` for each of its rounds. That's so even if they have no events.
+   - A part that holds no value at all is skipped in one step, however many cycles it has.
+   - Nothing else adds steps, except that a stack asks each of its layers, a sequence finds its
+     first slot by halving, and the pieces that were found are sorted. Longer numbers slow a step.
 
 ## Other rules
 - An empty span has no events, even in the middle of one. A pattern of no items is silent.

@@ -61,7 +61,9 @@ A `Pattern<T>` holds any value that can be copied and doesn't borrow, so use `Te
 `whole`, and the visible `part`. A player asks about one span after another, and starts the events
 for which `is_beginning()` is true. `p.beginnings(span)` returns only those.
 
-A query's work grows with the cycles and slots that its span covers, and not with how late it is.
+A query's work grows with the cycles and slots that its span covers in each part of the pattern, and
+not with how late it is. A silent cycle costs as much as any other, unless it's in a part that holds
+no value at all, so a pattern that's very fast and nearly silent can be slow to query.
 A million events take about a second and 300 MB, so ask about a long timeline a piece at a time.
 Patterns can nest some tens of thousands deep before the stack runs out. `map` visits both versions
 of each `every_nth`, so its work can double with each one in a chain: map first where you can.
@@ -80,4 +82,4 @@ plain model:
 - Speeding up and slowing down equally restores the events.
 - Fractions are in lowest terms, which `==` and `is_beginning` rely on, and are read, printed and
   converted correctly.
-- Distant, tiny and silent spans are cheap to query.
+- A query skips the time and the events outside its span, and any part that holds no value.

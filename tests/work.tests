@@ -1,0 +1,86 @@
+// What a query has to work through, which is rule 6 of NOTES.md. Whatever it should skip is made so
+// vast that a test which didn't skip it would never finish.
+
+import cycles { Fraction, Pattern, Positive, Span }
+
+const vast: Fraction = "1000000000000000000000000000000"
+
+type Wrapper =
+  | stacked
+  | sequenced
+  | weighted
+  | alternated
+  | sped_up
+  | slowed
+  | shifted
+  | reversed
+  | usually
+  | rarely
+  | mapped
+
+// None of these leaves a gap, or plays the pattern at more than three times its speed.
+fn wrap(pattern: Pattern<Int>, wrapper: Wrapper) -> Pattern<Int> {
+  match wrapper {
+    :stacked => cycles.stack([cycles.silence<Int>(), pattern])
+    :sequenced => cycles.sequence([pattern, pattern, pattern])
+    :weighted => cycles.weighted([(Positive("1"), pattern), (Positive("2"), pattern)])
+    :alternated => cycles.alternate([pattern, pattern])
+    :sped_up => pattern.fast("3")
+    :slowed => pattern.slow("3")
+    :shifted => pattern.late(vast.div("7"))
+    :reversed => pattern.reversed()
+    :usually => pattern.every_nth(Int.max_value(), usual => usual.reversed())
+    :rarely => pattern.every_nth(2, usual => usual.reversed(), including: 0)
+    :mapped => pattern.map(value => value + 1)
+  }
+}
+
+test "a query skips the time and the events on both sides of its span, even in the same slot" {
+  dense = cycles.steps([1, 2]).fast(vast)
+  pattern = wrap(wrap(dense, each(Wrapper.all)), each(Wrapper.all))
+  start = each(Fraction(0), vast, vast.neg()).add("5/11")
+  span = Span(start, start.add(Fraction(1).div(vast)))
+
+  events = pattern.query(span)
+  expect 1 <= events.size <= 2 * 3 * 3 + 1
+
+  var reached = span.start
+  for event in events {
+    expect event.part.start == reached
+    reached = event.part.end
+  }
+
+  expect reached == span.end
+}
+
+test "a part that holds no value is skipped, however many of its cycles the span covers" {
+  hush = wrap(wrap(cycles.silence<Int>().fast(vast), each(Wrapper.all)), each(Wrapper.all))
+  expect hush.query(Span(vast.neg(), vast)).is_empty()
+  expect cycles.sequence([hush, cycles.repeat(1)]).query(Span.cycle(0)).map(event => event.whole)
+    == [Span("1/2", "1")]
+}
+
+const period = 1_000_000_000_000
+
+fn rare_note() -> Pattern<Int> {
+  cycles.silence<Int>().every_nth(period, _ => cycles.repeat(1))
+}
+
+test "a variation costs one step for each round, and not for each cycle" {
+  expect rare_note().fast("100000000").query(Span.cycle(0)).is_empty()
+  expect rare_note().query(Span("0", Fraction(100 * period))).size == 100
+}
+
+// The reversal takes a step for each of its cycles in the span, with or without events. So 0..1
+// would take 100 million, but a span of a hundred cycles is cheap wherever it is.
+test "a nearly silent pattern costs only the cycles that its span covers" {
+  speed = 100_000_000
+  pattern = rare_note().reversed().fast(Fraction(speed))
+  origin = each(Fraction(0), vast, vast.neg())
+  before_note = Span(origin, origin.add(Fraction(100, speed)))
+  expect pattern.query(before_note).is_empty()
+
+  note = Span(origin.add(Fraction(period - 1, speed)), origin.add(Fraction(period, speed)))
+  around_note = Span(note.start.sub(Fraction(50, speed)), note.end.add(Fraction(50, speed)))
+  expect pattern.query(around_note).map(event => event.whole) == [note]
+}
