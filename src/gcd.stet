@@ -52,6 +52,7 @@ pub fn of_large(a: big.Integer, b: big.Integer) -> big.Integer {
 
 // Guesses some steps from the leading bits. Even a wrong guess keeps the common divisors.
 fn leap(x: big.Integer, y: big.Integer) -> (big.Integer, big.Integer)? {
+  claim never panics
   claim if result is some((next_x, next_y)) {
     next_x.value() >= 0
       and 0 <= next_y.value() < y.value()
@@ -62,11 +63,20 @@ fn leap(x: big.Integer, y: big.Integer) -> (big.Integer, big.Integer)? {
   var u = try x.shr(dropped).to_int(), v = try y.shr(dropped).to_int()
   if v < 1 << 32 or u < v { return none }
 
+  spec first_u = u
+  spec first_v = v
+
   // The steps so far turn x and y into a * x + b * y and c * x + d * y.
   var a = 1, b = 0, c = 0, d = 1
   while v >= 1 << 32 {
     invariant gcd(a * x.value() + b * y.value(), c * x.value() + d * y.value())
       == gcd(x.value(), y.value())
+
+    // The signs alternate, and the factors stay smaller than the leading bits, so they fit an Int.
+    invariant (a >= 0 >= b and d >= 0 >= c) or (b >= 0 >= a and c >= 0 >= d)
+    invariant magnitude(d) * u + magnitude(b) * v == first_u
+    invariant magnitude(c) * u + magnitude(a) * v == first_v
+    invariant u >= v >= 0
 
     times = u / v
     proof survives_a_step(a * x.value() + b * y.value(), c * x.value() + d * y.value(), times)
