@@ -116,7 +116,12 @@ pub fn steps<T: Owned + Copy>(values: [T]) -> Pattern<T> {
 
 // Divides each cycle equally among some patterns. Each plays one cycle of its own in its slot.
 pub fn sequence<T: Owned + Copy>(items: [Pattern<T>]) -> Pattern<T> {
-  weighted(items.map(item => (Positive(Fraction(1)), item)))
+  claim result.node is :divided(slots) and slots.size == items.size and every i, slot in slots {
+    identical(slot.item, items[i]) and slot.share.value() == slots[0].share.value()
+  }
+
+  one = Positive(Fraction(1))
+  weighted(items.map(item => (one, item)))
 }
 
 // Like `sequence`, but each item's slot is in proportion to its weight.
