@@ -144,10 +144,6 @@ pub fn weighted<T: Owned + Copy>(items: [(Positive, Pattern<T>)]) -> Pattern<T> 
     invariant slots.size == at and are_end_to_end(slots) and start.value() == end_of(slots)
     invariant start.value() == total_weight(items[..at]).over(total.value())
     invariant voices_before.value() == slot_voices(slots)
-    invariant every i, slot in slots {
-      identical(slot.item, items[i].1)
-        and slot.share.value() == items[i].0.value().over(total.value())
-    }
 
     proof rational.distributes(total_weight(items[..at]), weight.value(), total.value().inverse())
     slot = Slot { start, share: weight.div(total), item, voices_before }

@@ -21,9 +21,7 @@ pub fn Fraction.new(numerator: Int, denominator: Int = 1) -> Fraction {
     rational.quotient_is(whole(numerator), whole(denominator), result.value())
   }
 
-  claim if denominator == 1 { result.value() == whole(numerator) } by {
-    rational.same_ratio(result.value(), whole(numerator), numerator, 1)
-  }
+  claim if denominator == 1 { result.value() == whole(numerator) }
 
   reduced(Integer(numerator), Integer(denominator))
 }
@@ -59,8 +57,6 @@ pub fn Fraction.neg(self) -> Fraction {
     rational.product_is(@value(), whole(-1), result.value())
   }
 
-  proof divisors.ignores_signs(@top(), @bottom())
-  proof divisors.ignores_signs(-@top(), @bottom())
   Fraction { numerator: @numerator.neg(), denominator: @denominator }
 }
 

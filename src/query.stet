@@ -31,10 +31,7 @@ fn Search.collect(edit self, pattern: Pattern<T>, voice: Integer, grid: Grid, wi
   }
 
   match pattern.node {
-    :repeated(value) => {
-      proof @numbers_one(pattern, voice, Voice { number: voice.value(), value })
-      @collect_repeats(value, voice, grid, window)
-    }
+    :repeated(value) => @collect_repeats(value, voice, grid, window)
     :stacked(layers) => @collect_layers(layers, voice, grid, window)
     :divided(slots) => @collect_slots(slots, voice, grid, window)
     :retimed(timing, inner) => {
@@ -86,6 +83,7 @@ fn Search.collect_layers(
 
   var layer_voice = copy voice
   for at, layer in layers {
+    // The layers so far have been searched, and the next one's voices follow theirs.
     invariant @has_added(old self, grid, window, sound => layers_play(layers[..at], sound))
     invariant layer_voice.value() == voice.value() + layer_voices(layers[..at])
 
@@ -175,7 +173,6 @@ fn slots_touching<T: Owned + Copy>(slots: [Slot<T>], from: Fraction, to: Fractio
   proof slots_are_in_order(slots)
   var first: Size = 0, high = slots.size
   while first < high {
-    invariant first <= high <= slots.size
     invariant every i in 0..first { not from.value().is_below(slots[i].limit()) }
     invariant every i in high..slots.size { from.value().is_below(slots[i].limit()) }
 
@@ -185,7 +182,6 @@ fn slots_touching<T: Owned + Copy>(slots: [Slot<T>], from: Fraction, to: Fractio
 
   var limit = first
   while limit < slots.size and slots[limit].start.is_before(to) {
-    invariant first <= limit <= slots.size
     invariant every i in first..limit { slots[i].start.value().is_below(to.value()) }
 
     limit += 1
@@ -208,7 +204,6 @@ fn Search.collect_rounds(
   Variation { start, period, changed, usual } = variation
   rounds = grid.nest(Grid(Fraction(start), Fraction(period)))
   for round in rounds.cycles(window) {
-    invariant _rest.covers(rounds, window)
     invariant @carries_on(old self) and every sound: Sound<T> {
       @count(sound)
         == (old self).count(sound)

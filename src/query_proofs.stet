@@ -71,7 +71,6 @@ proof fn no_voice_is_silence<T: Owned + Copy>(pattern: Pattern<T>, sound: Sound<
   require pattern.voices.value() == 0
   claim pattern.plays(sound) == 0
 
-  unfold pattern.plays(sound)
   cycle = sound.instant.cycle()
   if pattern.node is :stacked(layers) {
     prove every layer in layers { layer.plays(sound) == 0 } by { no_voice_is_silence(layer, sound) }
@@ -117,7 +116,6 @@ internal proof fn retiming_moves_each_sound<T: Owned + Copy>(
 ) {
   require moved.retimes(original, timing)
   claim every sound: Sound<T> { moved.plays(sound) == original.plays(located(sound, timing)) } by {
-    unfold moved.retimes(original, timing)
     nesting_locates_twice<T>(timing, original.timing())
     plays_by_its_timing(moved, sound)
     plays_by_its_timing(original, located(sound, timing))
@@ -127,7 +125,6 @@ internal proof fn retiming_moves_each_sound<T: Owned + Copy>(
 proof fn plays_by_its_timing<T: Owned + Copy>(pattern: Pattern<T>, sound: Sound<T>) {
   claim pattern.plays(sound) == pattern.untimed().plays(located(sound, pattern.timing()))
 
-  unfold pattern.plays(sound)
   timeline.unchanged_moves_nothing(sound.whole, sound.instant)
 }
 
@@ -148,9 +145,6 @@ proof fn cycle_lies_at<T: Owned + Copy>(timing: Timing, cycle: Int) {
       and (times == sound.whole) == (timing.positions(sound.whole) == whole_cycle(cycle))
   } by {
     timing.times_hold(whole_cycle(cycle), sound.instant)
-    timeline.is_in_one_cycle(timing.locate(sound.instant), cycle)
-    timing.intervals_round_trip(sound.whole)
-    timing.intervals_round_trip(whole_cycle(cycle))
   }
 }
 
@@ -255,6 +249,7 @@ proof fn other_slots_are_silent<T: Owned + Copy>(
       slot_stays_in_place(slot, cycle, own, inside)
     }
 
+    // So the slots on either side add nothing.
     prove slots_play(slots[..first], cycle, inside) == 0
     prove slots_play(slots[limit..], cycle, inside) == 0
   }
@@ -277,6 +272,8 @@ proof fn round_has_two_parts<T: Owned + Copy>(variation: Variation<T>, timing: T
         == (is_here and not is_changed)
   } by {
     rounds.times_hold(timeline.between(whole(round), switch), sound.instant)
+
+    // The same goes for the rest of the round.
     rounds.times_hold(timeline.between(switch, whole(round).plus(whole(1))), sound.instant)
     timing.nests_instant(variation.rounds(), sound.instant)
     round_in_own_time(variation, round, timing.locate(sound.instant))
@@ -296,7 +293,6 @@ proof fn round_in_own_time<T: Owned + Copy>(variation: Variation<T>, round: Int,
   first = variation.start + round * period
   rational.whole_numbers(round, 1)
   prove rounds.time_at(whole(round)) == whole(first) by {
-    unfold rounds.time_at(whole(round))
     rational.whole_numbers(round, period)
     rational.whole_numbers(variation.start, round * period)
   }
@@ -311,13 +307,6 @@ proof fn round_in_own_time<T: Owned + Copy>(variation: Variation<T>, round: Int,
     rounds.advances(whole(round), whole(1))
     rational.whole_numbers(1, period)
     rational.whole_numbers(first, period)
-  }
-
-  prove whole(round).is_below(switch) and not whole(round + 1).is_below(switch) by {
-    rounds.keeps_order(whole(round), switch)
-    rounds.keeps_order(whole(round + 1), switch)
-    rational.whole_numbers(first, first + 1)
-    rational.whole_numbers(first + period, first + 1)
   }
 
   prove position.is_past(whole(round)) == (instant.cycle() >= first) by {
@@ -350,15 +339,7 @@ proof fn sorting_loses_nothing<T: Owned + Copy>(search: Search<T>, sorted: [Piec
   require is_permutation(sorted, search.found)
   claim every piece in sorted { piece.is_from(search.pattern, search.span) }
   claim every sound: Sound<T> { pieces_shown(sorted, sound) == search.count(sound) } by {
-    unfold search.count(sound)
     permutation_sum(sorted, search.found, piece => Int(piece.event.shows(sound)))
-  }
-}
-
-proof fn Search.numbers_one(self, part: Pattern<T>, first: Integer, voice: Voice<T>) {
-  require @numbers(first, (at, own) => part.has_voice(at, own))
-  claim if part.has_voice(voice.number - first.value(), voice.value) {
-    @pattern.has_voice(voice.number, voice.value)
   }
 }
 

@@ -74,30 +74,23 @@ pub proof fn same_ratio(a: Rational, b: Rational, top: Int, bottom: Int) {
   require bottom != 0, a.is_ratio(top, bottom), b.is_ratio(top, bottom)
   claim a == b
 
-  prove (a.top * b.bottom - b.top * a.bottom) * bottom == 0
-
   divisors.lowest_terms_are_unique(a.top, a.bottom, b.top, b.bottom)
 }
 
 proof fn sum_terms(a: Rational, b: Rational, top: Int, bottom: Int) {
   require bottom != 0, a.is_ratio(top, bottom)
   claim a.plus(b).is_ratio(top * b.bottom + b.top * bottom, bottom * b.bottom)
-
-  unfold a.plus(b)
 }
 
 proof fn product_terms(a: Rational, b: Rational, top: Int, bottom: Int) {
   require bottom != 0, a.is_ratio(top, bottom)
   claim a.times(b).is_ratio(top * b.top, bottom * b.bottom)
-
-  unfold a.times(b)
 }
 
 pub proof fn sum_is(a: Rational, b: Rational, sum: Rational) {
   require sum.is_ratio(a.top * b.bottom + b.top * a.bottom, a.bottom * b.bottom)
   claim a.plus(b) == sum
 
-  sum_terms(a, b, a.top, a.bottom)
   same_ratio(a.plus(b), sum, a.top * b.bottom + b.top * a.bottom, a.bottom * b.bottom)
 }
 
@@ -105,7 +98,6 @@ pub proof fn product_is(a: Rational, b: Rational, product: Rational) {
   require product.is_ratio(a.top * b.top, a.bottom * b.bottom)
   claim a.times(b) == product
 
-  product_terms(a, b, a.top, a.bottom)
   same_ratio(a.times(b), product, a.top * b.top, a.bottom * b.bottom)
 }
 
@@ -113,29 +105,19 @@ pub proof fn quotient_is(a: Rational, b: Rational, quotient: Rational) {
   require b.top != 0, quotient.is_ratio(a.top * b.bottom, a.bottom * b.top)
   claim a.over(b) == quotient
 
-  unfold b.inverse()
   product_terms(b.inverse(), a, b.bottom, b.top)
-  commutes(a, b.inverse())
   same_ratio(a.over(b), quotient, a.top * b.bottom, a.bottom * b.top)
 }
 
 pub proof fn commutes(a: Rational, b: Rational) {
   claim a.plus(b) == b.plus(a) and a.times(b) == b.times(a)
-
-  unfold a.plus(b)
-  unfold b.plus(a)
-  unfold a.times(b)
-  unfold b.times(a)
 }
 
 pub proof fn sum_regroups(a: Rational, b: Rational, c: Rational) {
   claim a.plus(b).plus(c) == a.plus(b.plus(c))
 
   sum_terms(a, b, a.top, a.bottom)
-  sum_terms(a.plus(b), c, a.top * b.bottom + b.top * a.bottom, a.bottom * b.bottom)
-  sum_terms(b, c, b.top, b.bottom)
   sum_terms(b.plus(c), a, b.top * c.bottom + c.top * b.bottom, b.bottom * c.bottom)
-  commutes(a, b.plus(c))
   same_ratio(
     a.plus(b).plus(c),
     a.plus(b.plus(c)),
@@ -148,10 +130,7 @@ pub proof fn product_regroups(a: Rational, b: Rational, c: Rational) {
   claim a.times(b).times(c) == a.times(b.times(c))
 
   product_terms(a, b, a.top, a.bottom)
-  product_terms(a.times(b), c, a.top * b.top, a.bottom * b.bottom)
-  product_terms(b, c, b.top, b.bottom)
   product_terms(b.times(c), a, b.top * c.top, b.bottom * c.bottom)
-  commutes(a, b.times(c))
   same_ratio(
     a.times(b).times(c),
     a.times(b.times(c)),
@@ -164,9 +143,7 @@ pub proof fn distributes(a: Rational, b: Rational, c: Rational) {
   claim a.plus(b).times(c) == a.times(c).plus(b.times(c))
 
   (top, bottom) = ((a.top * b.bottom + b.top * a.bottom) * c.top, a.bottom * b.bottom * c.bottom)
-  sum_terms(a, b, a.top, a.bottom)
   product_terms(a.plus(b), c, a.top * b.bottom + b.top * a.bottom, a.bottom * b.bottom)
-  product_terms(a, c, a.top, a.bottom)
   product_terms(b, c, b.top, b.bottom)
   sum_terms(a.times(c), b.times(c), a.top * c.top, a.bottom * c.bottom)
   same_ratio(a.plus(b).times(c), a.times(c).plus(b.times(c)), top, bottom)
@@ -177,13 +154,7 @@ pub proof fn zero_and_one(a: Rational) {
   claim a.times(whole(1)) == a and whole(1).times(a) == a
   claim whole(0).times(a) == whole(0)
 
-  commutes(a, whole(0))
-  commutes(a, whole(1))
-  sum_terms(a, whole(0), a.top, a.bottom)
-  same_ratio(a.plus(whole(0)), a, a.top, a.bottom)
-  product_terms(a, whole(1), a.top, a.bottom)
   same_ratio(a.times(whole(1)), a, a.top, a.bottom)
-  product_terms(a, whole(0), a.top, a.bottom)
   same_ratio(a.times(whole(0)), whole(0), 0, 1)
 }
 
@@ -191,9 +162,6 @@ pub proof fn whole_numbers(m: Int, n: Int) {
   claim whole(m).plus(whole(n)) == whole(m + n) and whole(m).times(whole(n)) == whole(m * n)
   claim whole(m).is_below(whole(n)) == (m < n)
 
-  sum_terms(whole(m), whole(n), m, 1)
-  same_ratio(whole(m).plus(whole(n)), whole(m + n), m + n, 1)
-  product_terms(whole(m), whole(n), m, 1)
   same_ratio(whole(m).times(whole(n)), whole(m * n), m * n, 1)
 }
 
@@ -204,9 +172,6 @@ pub proof fn minus_undoes_plus(a: Rational, b: Rational) {
   whole_numbers(1, -1)
   zero_and_one(a)
   zero_and_one(b)
-  commutes(b, whole(-1))
-  commutes(b, b.negated())
-  sum_regroups(a, b, b.negated())
   sum_regroups(a, b.negated(), b)
 }
 
@@ -214,12 +179,9 @@ pub proof fn over_undoes_times(a: Rational, b: Rational) {
   require b.top != 0
   claim a.times(b).over(b) == a and a.over(b).times(b) == a
 
-  unfold b.inverse()
-  product_terms(b.inverse(), b, b.bottom, b.top)
   same_ratio(b.inverse().times(b), whole(1), b.top * b.bottom, b.top * b.bottom)
   zero_and_one(a)
   commutes(b, b.inverse())
-  product_regroups(a, b, b.inverse())
   product_regroups(a, b.inverse(), b)
 }
 
@@ -228,8 +190,6 @@ pub proof fn order_is_total(a: Rational, b: Rational) {
   claim not (a.is_below(b) and b.is_below(a))
   claim a.is_below(b) or b.is_below(a) or a == b
 
-  unfold a.is_below(b)
-  unfold b.is_below(a)
   if a.is_ratio(b.top, b.bottom) { same_ratio(a, b, b.top, b.bottom) }
 }
 
@@ -237,10 +197,6 @@ pub proof fn order_chains(a: Rational, b: Rational, c: Rational) {
   about a.is_below(b), b.is_below(c)
   claim if a.is_below(c) { a.is_below(b) or b.is_below(c) }
   claim if a.is_below(b) and b.is_below(c) { a.is_below(c) }
-
-  unfold a.is_below(b)
-  unfold b.is_below(c)
-  unfold a.is_below(c)
 }
 
 proof fn order_by_terms(
@@ -253,17 +209,12 @@ proof fn order_by_terms(
 ) {
   require a_bottom > 0, b_bottom > 0, a.is_ratio(a_top, a_bottom), b.is_ratio(b_top, b_bottom)
   claim a.is_below(b) == (a_top * b_bottom < b_top * a_bottom)
-
-  unfold a.is_below(b)
-  prove (a.top * b.bottom - b.top * a.bottom) * (a_bottom * b_bottom)
-    == (a_top * b_bottom - b_top * a_bottom) * (a.bottom * b.bottom)
 }
 
 pub proof fn sum_keeps_order(a: Rational, b: Rational, c: Rational) {
   claim a.plus(c).is_below(b.plus(c)) == a.is_below(b)
 
   sum_terms(a, c, a.top, a.bottom)
-  sum_terms(b, c, b.top, b.bottom)
   order_by_terms(
     a.plus(c),
     b.plus(c),
@@ -272,15 +223,12 @@ pub proof fn sum_keeps_order(a: Rational, b: Rational, c: Rational) {
     b.top * c.bottom + c.top * b.bottom,
     b.bottom * c.bottom,
   )
-  unfold a.is_below(b)
 }
 
 pub proof fn product_keeps_order(a: Rational, b: Rational, c: Rational) {
   require c.top != 0
   claim a.times(c).is_below(b.times(c)) == if c.top > 0 { a.is_below(b) } else { b.is_below(a) }
 
-  product_terms(a, c, a.top, a.bottom)
-  product_terms(b, c, b.top, b.bottom)
   order_by_terms(
     a.times(c),
     b.times(c),
@@ -289,36 +237,23 @@ pub proof fn product_keeps_order(a: Rational, b: Rational, c: Rational) {
     b.top * c.top,
     b.bottom * c.bottom,
   )
-  unfold a.is_below(b)
-  unfold b.is_below(a)
 }
 
 pub proof fn signs_multiply(a: Rational, b: Rational) {
   claim (a.times(b).top == 0) == (a.top == 0 or b.top == 0)
   claim if a.top != 0 and b.top != 0 { (a.times(b).top > 0) == ((a.top > 0) == (b.top > 0)) }
-
-  product_terms(a, b, a.top, a.bottom)
 }
 
 pub proof fn floor_is_greatest(a: Rational, n: Int) {
   claim a.is_below(whole(n)) == (a.floor() < n)
-
-  unfold a.is_below(whole(n))
 }
 
 pub proof fn positives_add_up(a: Rational, b: Rational) {
   require a.top >= 0, b.top > 0
   claim a.plus(b).top > 0
-
-  sum_terms(a, b, a.top, a.bottom)
 }
 
 pub proof fn adding_increases(a: Rational, b: Rational) {
   require b.top > 0
   claim a.is_below(a.plus(b))
-
-  unfold whole(0).is_below(b)
-  sum_keeps_order(whole(0), b, a)
-  zero_and_one(a)
-  commutes(a, b)
 }

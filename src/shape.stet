@@ -35,8 +35,6 @@ internal proof fn opposite_timings_cancel<T: Owned + Copy>(
   require second.nest(first) == timeline.unchanged()
   claim identical(back, original)
 
-  unfold changed.retimes(original, first)
-  unfold back.retimes(changed, second)
   second.nests_either_way(first, original.timing())
   timeline.unchanged_nests(original.timing())
   back.voices.equals_by_value(original.voices)
@@ -192,6 +190,7 @@ proof fn slots_are_in_order<T: Owned + Copy>(slots: [Slot<T>]) {
     ends_rise(slots, 0, i)
   }
 
+  // No slot ends after the last one does.
   prove every i, slot in slots { not whole(1).is_below(slot.limit()) } by {
     ends_rise(slots, i + 1, slots.size)
   }

@@ -97,32 +97,18 @@ pub spec fn mirror(cycle: Int) -> Timing {
 
 pub proof fn is_past_whole(instant: Instant, n: Int) {
   claim instant.is_past(whole(n)) == (instant.cycle() >= n)
-
-  unfold instant.cycle()
-  rational.floor_is_greatest(instant.time, n)
-  rational.floor_is_greatest(instant.time, instant.time.floor())
-  rational.whole_numbers(n, instant.time.floor())
 }
 
 pub proof fn is_in_one_cycle(instant: Instant, n: Int) {
   about whole_cycle(n), instant.cycle()
   claim whole_cycle(n).holds(instant) == (instant.cycle() == n)
-
-  is_past_whole(instant, n)
-  is_past_whole(instant, n + 1)
 }
 
 pub proof fn Timing.round_trips(self, x: Rational) {
   claim @time_at(@position_at(x)) == x and @position_at(@time_at(x)) == x
 
-  unfold @time_at(@position_at(x))
-  unfold @position_at(x)
-  unfold @position_at(@time_at(x))
-  unfold @time_at(x)
-  rational.over_undoes_times(x.minus(@origin), @length)
   rational.minus_undoes_plus(x, @origin)
   rational.commutes(@origin, x.minus(@origin))
-  rational.commutes(@origin, x.times(@length))
   rational.minus_undoes_plus(x.times(@length), @origin)
   rational.over_undoes_times(x, @length)
 }
@@ -130,8 +116,6 @@ pub proof fn Timing.round_trips(self, x: Rational) {
 pub proof fn Timing.advances(self, position: Rational, step: Rational) {
   claim @time_at(position.plus(step)) == @time_at(position).plus(step.times(@length))
 
-  unfold @time_at(position.plus(step))
-  unfold @time_at(position)
   rational.distributes(position, step, @length)
   rational.sum_regroups(@origin, position.times(@length), step.times(@length))
 }
@@ -140,10 +124,6 @@ pub proof fn Timing.keeps_order(self, a: Rational, b: Rational) {
   claim @time_at(a).is_below(@time_at(b))
     == if @runs_forward() { a.is_below(b) } else { b.is_below(a) }
 
-  unfold @time_at(a)
-  unfold @time_at(b)
-  rational.commutes(@origin, a.times(@length))
-  rational.commutes(@origin, b.times(@length))
   rational.sum_keeps_order(a.times(@length), b.times(@length), @origin)
   rational.product_keeps_order(a, b, @length)
 }
@@ -152,31 +132,21 @@ pub proof fn Timing.locates_past(self, instant: Instant, position: Rational) {
   claim @locate(instant).is_past(position)
     == (instant.is_past(@time_at(position)) == @runs_forward())
 
-  unfold @locate(instant)
   @round_trips(instant.time)
   @keeps_order(@position_at(instant.time), position)
-  @keeps_order(position, @position_at(instant.time))
 }
 
 pub proof fn Timing.times_hold(self, positions: Interval, instant: Instant) {
   claim @times(positions).holds(instant) == positions.holds(@locate(instant))
 
-  unfold @times(positions)
   @locates_past(instant, positions.start)
   @locates_past(instant, positions.end)
-  @keeps_order(positions.start, positions.end)
-  @keeps_order(positions.end, positions.start)
 }
 
 pub proof fn Timing.intervals_round_trip(self, interval: Interval) {
   claim @times(@positions(interval)) == interval and @positions(@times(interval)) == interval
 
-  unfold @times(@positions(interval))
-  unfold @positions(interval)
-  unfold @positions(@times(interval))
-  unfold @times(interval)
   @round_trips(interval.start)
-  @round_trips(interval.end)
 }
 
 // Locating undoes placing, whichever way the timing runs.
@@ -197,17 +167,12 @@ pub proof fn Timing.takes_back(
 
   unfold @time_at(own.start)
   unfold @time_at(own.end)
-  unfold @time_at(position.time)
-  unfold @times(own)
-  unfold @locate(instant)
-  @intervals_round_trip(own)
   @round_trips(position.time)
 }
 
 pub proof fn Timing.positions_hold(self, times: Interval, instant: Instant) {
   claim @positions(times).holds(@locate(instant)) == times.holds(instant)
 
-  @intervals_round_trip(times)
   @times_hold(@positions(times), instant)
 }
 
@@ -232,14 +197,8 @@ pub proof fn Timing.nests_time(self, inner: Timing, position: Rational) {
   claim @nest(inner).time_at(position) == @time_at(inner.time_at(position))
 
   stretched = position.times(inner.length)
-  unfold @nest(inner)
-  unfold @nest(inner).time_at(position)
-  unfold @time_at(inner.time_at(position))
-  unfold @time_at(inner.origin)
-  unfold inner.time_at(position)
   rational.distributes(inner.origin, stretched, @length)
   rational.product_regroups(position, inner.length, @length)
-  rational.commutes(inner.length, @length)
   rational.sum_regroups(@origin, inner.origin.times(@length), stretched.times(@length))
 }
 
@@ -248,8 +207,6 @@ proof fn Timing.nests_position(self, inner: Timing, time: Rational) {
 
   position = inner.position_at(@position_at(time))
   @nests_time(inner, position)
-  inner.round_trips(@position_at(time))
-  @round_trips(time)
   @nest(inner).round_trips(position)
 }
 
@@ -257,37 +214,24 @@ pub proof fn Timing.nests_instant(self, inner: Timing, instant: Instant) {
   claim @nest(inner).locate(instant) == inner.locate(@locate(instant))
 
   unfold @nest(inner)
-  unfold @nest(inner).locate(instant)
-  unfold inner.locate(@locate(instant))
-  unfold @locate(instant)
   @nests_position(inner, instant.time)
-  rational.signs_multiply(@length, inner.length)
 }
 
 pub proof fn Timing.nests_interval(self, inner: Timing, times: Interval) {
   claim @nest(inner).positions(times) == inner.positions(@positions(times))
 
-  unfold @nest(inner).positions(times)
-  unfold inner.positions(@positions(times))
-  unfold @positions(times)
   @nests_position(inner, times.start)
-  @nests_position(inner, times.end)
 }
 
 pub proof fn unchanged_moves_nothing(interval: Interval, instant: Instant) {
   claim unchanged().positions(interval) == interval and unchanged().locate(instant) == instant
 
-  unfold unchanged().positions(interval)
-  unfold unchanged().locate(instant)
   unchanged_keeps(interval.start)
-  unchanged_keeps(interval.end)
-  unchanged_keeps(instant.time)
 }
 
 pub proof fn unchanged_keeps(time: Rational) {
   claim unchanged().time_at(time) == time and unchanged().position_at(time) == time
 
-  unfold unchanged().time_at(time)
   rational.zero_and_one(time)
   unchanged().round_trips(time)
 }
@@ -300,32 +244,23 @@ pub proof fn mirror_keeps_its_cycle(n: Int, instant: Instant) {
   mirror(n).locates_past(instant, whole(n))
   mirror(n).locates_past(instant, whole(n + 1))
   is_in_one_cycle(instant, n)
-  is_in_one_cycle(mirror(n).locate(instant), n)
 }
 
 pub proof fn mirror_undoes_itself(cycle: Int) {
   claim mirror(cycle).nest(mirror(cycle)) == unchanged()
 
   unfold mirror(cycle).nest(mirror(cycle))
-  mirror_of_whole(cycle, 2 * cycle + 1)
-  rational.whole_numbers(-1, -1)
 }
 
 proof fn mirror_of_whole(cycle: Int, n: Int) {
   claim mirror(cycle).time_at(whole(n)) == whole(2 * cycle + 1 - n)
 
   unfold mirror(cycle).time_at(whole(n))
-  rational.whole_numbers(n, -1)
-  rational.whole_numbers(2 * cycle + 1, -n)
 }
 
 pub proof fn unchanged_nests(timing: Timing) {
   claim unchanged().nest(timing) == timing and timing.nest(unchanged()) == timing
 
-  unfold unchanged().nest(timing)
-  unfold timing.nest(unchanged())
-  unfold timing.time_at(whole(0))
-  unchanged_keeps(timing.origin)
   rational.zero_and_one(timing.length)
   rational.zero_and_one(timing.origin)
 }
@@ -333,10 +268,6 @@ pub proof fn unchanged_nests(timing: Timing) {
 pub proof fn Timing.nests_either_way(self, middle: Timing, inner: Timing) {
   claim @nest(middle.nest(inner)) == @nest(middle).nest(inner)
 
-  unfold @nest(middle.nest(inner))
-  unfold middle.nest(inner)
-  unfold @nest(middle).nest(inner)
-  unfold @nest(middle)
   @nests_time(middle, inner.origin)
   rational.product_regroups(@length, middle.length, inner.length)
 }
@@ -349,8 +280,6 @@ pub proof fn delay_adds(shift: Rational, time: Rational) {
 
   rational.zero_and_one(time)
   rational.zero_and_one(time.plus(shift))
-  rational.commutes(shift, time)
-  rational.commutes(shift.negated(), time.plus(shift))
   rational.minus_undoes_plus(time, shift)
 }
 
@@ -376,12 +305,7 @@ pub proof fn squeeze_undoes_stretch(factor: Rational) {
   claim stretch(factor).nest(squeeze(factor)) == unchanged()
   claim squeeze(factor).nest(stretch(factor)) == unchanged()
 
-  unfold stretch(factor).nest(squeeze(factor))
-  unfold squeeze(factor).nest(stretch(factor))
-  unfold stretch(factor).time_at(whole(0))
-  unfold squeeze(factor).time_at(whole(0))
   rational.over_undoes_times(whole(1), factor)
-  rational.commutes(whole(1).over(factor), factor)
   rational.zero_and_one(factor)
   rational.zero_and_one(whole(1).over(factor))
   rational.zero_and_one(whole(0))
