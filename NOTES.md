@@ -23,8 +23,8 @@
    - In that time, a `repeat` or a reversal takes a step for each of its cycles, a sequence for each
      of its slots, and an `every_nth` for each of its rounds. That's so even if they have no events.
    - A part that holds no value at all is skipped in one step, however many cycles it has.
-   - Nothing else adds steps, except that a stack asks each of its layers, a sequence finds its
-     first slot by halving, and the pieces that were found are sorted. Longer numbers slow a step.
+   - Beyond that, a speed or a shift takes one step, a stack asks each of its layers, a sequence
+     finds its first slot by halving, and what's found is sorted. Longer numbers slow each step.
 
 ## Other rules
 - An empty span has no events, even in the middle of one. A pattern of no items is silent.

@@ -69,17 +69,48 @@ Patterns can nest some tens of thousands deep before the stack runs out. `map` v
 of each `every_nth`, so its work can double with each one in a chain: map first where you can.
 
 ## What's proved
-These are proved for patterns of Int, in calls that return.
-- No beginning is doubled where two spans join: each one lies in the span that reported it.
-- An event's visible part is never empty, and lies inside both its full extent and your span.
-- Reversing twice gives back the same pattern, and so the same events.
-- Adding, subtracting, multiplying, dividing, rounding down and `is_before` are exact on fractions
-  of any size. When one beyond 64 bits is reduced, the common factor is checked on every call.
+The proofs are for patterns of Int, at times of any size, and for calls that return. They take the
+claims of std and big as given. src/meaning.stet defines what a pattern plays, one instant at a
+time, and proved.stet has the laws about several calls.
 
-The rest is only tested, by examples and on random patterns, which are also compared with a separate
-plain model:
-- Each kind of pattern plays the right events in the right order, and no beginning is lost at a join.
-- Speeding up and slowing down equally restores the events.
-- Fractions are in lowest terms, which `==` and `is_beginning` rely on, and are read, printed and
-  converted correctly.
-- A query skips the time and the events outside its span, and any part that holds no value.
+**Queries**
+- At each instant of your span, a query shows just the events that the pattern plays, with the right
+  values and full extents, and once for each layer that plays them.
+- An event's visible part is never empty, and lies inside both its full extent and your span.
+- Two adjoining spans have exactly the beginnings of their union: none is lost, and none is doubled.
+  This counts beginnings by value and full extent, and says nothing of their order.
+- Each part of a pattern is asked only about time inside your span, and the cycles and slots that
+  are picked out for it all touch that time.
+
+**Patterns**
+- `repeat`, `silence`, `stack` and `every_nth` play what the table above says. The slots of
+  `sequence` and `weighted` hold their items in order, have the right shares, and fill the cycle.
+- `slow` and `fast` multiply and divide each time by the factor, and `late` and `early` add and
+  subtract the shift. Speeding up and then slowing down equally, or the other way round, gives back
+  the same pattern, and so the same events.
+- `reversed` moves each time t of cycle n to 2n + 1 - t. Reversing twice gives back the same
+  pattern. With a stack in between, so that both reversals are worked through, it shows the same
+  events at each instant.
+
+**Fractions**
+- Adding, subtracting, multiplying, dividing, rounding down and `is_before` are exact.
+- Fractions are in lowest terms, so `==` and `is_beginning` compare their values.
+
+### Only tested
+These are tried by examples and on random patterns, which are also compared with a separate plain
+model. The random ones include empty lists, fractional weights, distant times, and numbers at the
+ends of an Int and beyond.
+- Events come in order of time and then of layer, and one that's visible without a break comes in
+  one piece. The proofs would allow any order, and an event that's cut into adjoining parts.
+- `steps`, `alternate` and `map` build the right pattern. Whatever they build is queried as above.
+- Without `including`, `every_nth` changes the last cycle of each period.
+- Fractions are read, printed and converted correctly.
+- Calls return, and don't panic on good arguments.
+- A query is quick, because it skips the time and the events outside its span, and any part that
+  holds no value. Rule 6 of NOTES.md says exactly what it works through. No bound on that is proved.
+
+### Checked at run time
+A call panics on a speed or a weight that isn't above zero, a period below one, a zero denominator
+or divisor, a span that ends before it starts, or nesting that's too deep for the stack.
+
+`Sound`, `Rational`, `Interval`, `Instant` and the spec functions are exported only for claims.
