@@ -13,22 +13,38 @@ cd user
 stet add "$package" local/cycles
 
 cat > src/main.stet <<'END'
-import local/cycles { Span }
+import local/cycles { Fraction, Positive, Span }
 
 data Move { ease: fn(F64) -> F64 }
 
 fn linear(x: F64) -> F64 { x }
 
+// This reaches each of the package's generic functions.
 fn count_events<T: Owned + Copy>(value: T) -> Int {
-  cycles.steps([value, value]).query(Span.cycle(0)).size
+  pair = cycles.steps([value, value])
+  turns = cycles.alternate([pair, cycles.repeat(value)])
+  bar = cycles.weighted([(Positive("3"), cycles.sequence([turns])), (Positive("1"), pair)])
+  cycles.stack([bar, cycles.silence()])
+    .fast("2")
+    .slow("4")
+    .early("1/8")
+    .late("1/8")
+    .every_nth(3, usual => usual.reversed())
+    .map(same => same)
+    .beginnings(Span(Fraction(0), Fraction(1)))
+    .size
 }
 
 // A bare rhythm, an animation, and a pattern of patterns.
 fn main() {
   counts = [count_events(()), count_events(Move { ease: linear }), count_events(cycles.repeat(1))]
-  Console.print("{counts}")
+  Console.print("{counts} {cycles.repeat(1).query(Span.cycle(0))}")
 }
 END
 
 stet release
-test "$(out/main)" = "[2, 2, 2]"
+test "$(out/main)" = "[2, 2, 2] [1 0..1]"
+
+# A proof can fail for one type and pass for another. If the release proves nothing, then no type
+# can make it fail. Its report starts by saying how much it proved.
+head -n 1 out/main.report | grep "has no proved claims"
