@@ -25,6 +25,8 @@
    - A part that holds no value at all is skipped in one step, however many cycles it has.
    - Beyond that, a speed or a shift takes one step, a stack asks each of its layers, a sequence
      finds its first slot by halving, and what's found is sorted. Longer numbers slow each step.
+7. I can release my program whatever type of value my patterns hold. It has none of the package's
+   claims to prove, unless my own proofs rely on them.
 
 ## Other rules
 - An empty span has no events, even in the middle of one. A pattern of no items is silent.

@@ -56,8 +56,9 @@ pub fn Grid.nest(self, inner: Grid) -> Grid {
 
 // The grid that has this cycle in the same place, but runs through it the other way.
 pub fn Grid.mirrored(self, cycle: Fraction) -> Grid {
-  proved require cycle.is_whole()
-  claim result.value() == @value().nest(timeline.mirror(cycle.top()))
+  claim if cycle.is_whole() {
+    result.value() == @value().nest(timeline.mirror(cycle.top()))
+  }
 
   proof rational.whole_numbers(cycle.top(), cycle.top())
   proof rational.whole_numbers(2 * cycle.top(), 1)
@@ -72,8 +73,7 @@ pub fn Grid.times(self, from: Fraction, to: Fraction) -> Span {
 }
 
 pub fn Grid.cycle_times(self, cycle: Fraction) -> Span {
-  proved require cycle.is_whole()
-  claim result.value() == @value().times(whole_cycle(cycle.top()))
+  claim if cycle.is_whole() { result.value() == @value().times(whole_cycle(cycle.top())) }
 
   proof rational.whole_numbers(cycle.top(), 1)
   @times(cycle, cycle.add(Fraction(1)))
