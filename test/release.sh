@@ -48,3 +48,10 @@ test "$(out/main)" = "[2, 2, 2] [1 0..1]"
 # A proof can fail for one type and pass for another. If the release proves nothing, then no type
 # can make it fail. Its report starts by saying how much it proved.
 head -n 1 out/main.report | grep "has no proved claims"
+
+# Any claim on a function that queries makes the release prove the package's claims again, for the
+# user's types.
+awk '{ print } /^fn count_events/ { print "  claim result >= 0\n" }' src/main.stet > claimed
+mv claimed src/main.stet
+stet release
+test "$(out/main)" = "[2, 2, 2] [1 0..1]"
