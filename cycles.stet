@@ -301,12 +301,21 @@ pub fn Pattern.query(self, span: Span) -> List<Event<T>> {
   // At each instant of the span, the events are just those that the pattern plays.
   claim every sound: Sound<T> {
     times_shown(result, sound) == if span.holds(sound.instant) { @plays(sound) } else { 0 }
-  } by {
-    timeline.unchanged_moves_nothing(sound.whole, sound.instant)
   }
 
   var search = Search<T> { pattern: proof_only(self), span }
+
+  // A user's proof needs these three steps if T is itself a pattern.
+  prove every sound: Sound<T> { search.count(sound) == 0 }
+  prove every sound: Sound<T> { identical(located(sound, timeline.unchanged()), sound) } by {
+    timeline.unchanged_moves_nothing(sound.whole, sound.instant)
+  }
+
   search.collect(self, Integer(0), Grid.unit(), span)
+  prove every sound: Sound<T> {
+    search.count(sound) == if span.holds(sound.instant) { @plays(sound) } else { 0 }
+  }
+
   search.into_events()
 }
 

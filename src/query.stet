@@ -45,7 +45,7 @@ fn Search.collect(edit self, pattern: Pattern<T>, voice: Integer, grid: Grid, wi
 
 fn Search.collect_repeats(edit self, value: T, voice: Integer, grid: Grid, window: Span) {
   proved require window.is_inside(@span)
-  proved require @pattern.has_voice(voice.value(), value)
+  proved require @numbers(voice, (at, own) => at == 0 and identical(value, own))
   claim @has_added(old self, grid, window, sound => repeat_plays(value, sound))
 
   for cycle in grid.cycles(window) {
@@ -54,7 +54,12 @@ fn Search.collect_repeats(edit self, value: T, voice: Integer, grid: Grid, windo
     proof cycle_lies_at<T>(grid.value(), cycle.top())
     whole = grid.cycle_times(cycle)
     if whole.overlap(window) is some(part) {
-      @add(Piece { voice: copy voice, event: Event { value, whole, part } })
+      piece = Piece { voice: copy voice, event: Event { value, whole, part } }
+
+      // A user's proof needs this step if T is ().
+      spec only = Voice { number: voice.value(), value: piece.event.value }
+      prove @pattern.has_voice(only.number, only.value)
+      @add(piece)
     }
   }
 }
@@ -254,6 +259,9 @@ fn Search.into_events(take self) -> List<Event<T>> {
 
     proof one_more_piece(sorted, done)
     if unfinished.get(voice) is some(at) and event.continues(events[at]) {
+      // A user's proof needs these two steps if T holds a function.
+      prove search.pattern.has_voice(voice.value(), event.value)
+      prove search.pattern.has_voice(voice.value(), events[at].value)
       proof a_voice_has_one_value(search.pattern, voice.value(), event.value, events[at].value)
       lengthen(edit events, at, event)
     } else {
