@@ -63,15 +63,23 @@ for which `is_beginning()` is true. `p.beginnings(span)` returns only those.
 
 A query's work grows with the cycles and slots that its span covers in each part of the pattern, and
 not with how late it is. A silent cycle costs as much as any other, unless it's in a part that holds
-no value at all, so a pattern that's very fast and nearly silent can be slow to query.
+no value at all, so a pattern that's very fast and nearly silent can be slow to query. In a sequence,
+one long event takes time and memory for each slot that it shows in.
 A million events take about a second and 300 MB, so ask about a long timeline a piece at a time.
-Patterns can nest some tens of thousands deep before the stack runs out. `map` visits both versions
-of each `every_nth`, so its work can double with each one in a chain: map first where you can.
+Patterns can nest some tens of thousands deep before the stack runs out.
+
+`map` copies a part once for each place that uses it, so its time and memory can double with each
+`every_nth` in a chain, or each `sequence([p, p])`. Twenty in a row take about 700 MB. Map first
+where you can. That doesn't help a chain of variations that each call `map`.
 
 ## What's proved
 The proofs are for patterns of Int, at times of any size, and for calls that return. They take the
 claims of std and big as given. src/meaning.stet defines what a pattern plays, one instant at a
 time, and proved.stet has the laws about several calls.
+
+Your release doesn't repeat these proofs, unless one of yours relies on them, as a claim on a
+function that queries does. Then they're proved again for your type of value, which isn't sure to
+succeed. test/release.sh tries `()`, a stored function and a pattern.
 
 **Queries**
 - At each instant of your span, a query shows just the events that the pattern plays, with the right
@@ -79,12 +87,12 @@ time, and proved.stet has the laws about several calls.
 - An event's visible part is never empty, and lies inside both its full extent and your span.
 - Two adjoining spans have exactly the beginnings of their union: none is lost, and none is doubled.
   This counts beginnings by value and full extent, and says nothing of their order.
-- Each part of a pattern is asked only about time inside your span, and the cycles and slots that
-  are picked out for it all touch that time.
+- Each part of a pattern is asked only about time inside your span.
 
 **Patterns**
-- `repeat`, `silence`, `stack` and `every_nth` play what the table above says. The slots of
-  `sequence` and `weighted` hold their items in order, have the right shares, and fill the cycle.
+- `repeat`, `silence` and `stack` play what the table above says. The slots of `sequence` and
+  `weighted` hold their items in order, have the right shares, and fill the cycle.
+- `every_nth` changes the cycle `including`, those a whole number of periods from it, and no others.
 - `slow` and `fast` multiply and divide each time by the factor, and `late` and `early` add and
   subtract the shift. Speeding up and then slowing down equally, or the other way round, gives back
   the same pattern, and so the same events.
@@ -101,10 +109,11 @@ These are tried by examples and on random patterns, which are also compared with
 model. The random ones include empty lists, fractional weights, distant times, and numbers at the
 ends of an Int and beyond.
 - Events come in order of time and then of layer, and one that's visible without a break comes in
-  one piece. The proofs would allow any order, and an event that's cut into adjoining parts.
+  one piece, except that it's cut wherever an `every_nth` switches versions. The proofs would allow
+  any order, and an event that's cut anywhere.
 - `steps`, `alternate` and `map` build the right pattern. Whatever they build is queried as above.
 - Without `including`, `every_nth` changes the last cycle of each period.
-- Fractions are read, printed and converted correctly.
+- Fractions are read, printed and converted correctly, and `Span.cycle` and `duration` are right.
 - Calls return, and don't panic on good arguments.
 - A query is quick, because it skips the time and the events outside its span, and any part that
   holds no value. Rule 6 of NOTES.md says exactly what it works through. No bound on that is proved.
