@@ -4,11 +4,17 @@
 - **Does "works out only the events that touch it" make every silent span cheap?** Taken as no: see
   rule 6. `silence().every_nth(1_000_000_000_000, _ => repeat("a")).reversed().fast("100000000")`
   has no events in 0..1, but its reversal takes 100 million steps there, which is minutes. Making
-  that cheap in general would mean finding a pattern's next event without walking to it.
+  that cheap in general would mean finding a pattern's next event without walking to it. Likewise
+  `sequence([repeat("a").slow("3000000")])` takes 6 s and 440 MB to find one event in 0..3000000.
+- **Does `map` have to cope with long chains of variations?** Taken as no. Its cost doubles with each
+  `every_nth`, so after 22 it takes 3 GB, and a few more would exhaust memory. Mapping at each query
+  would avoid that, but `map` could then take only a named function that can't fail, and no closure.
 - **Which repetition is "every third"?** Taken as plain English: the third, the sixth and so on,
   which are cycles 2, 5, 8. TidalCycles changes cycles 0, 3, 6, so the caller can choose the first.
 - **What does reversing an endless pattern mean?** Each cycle is played backward, and the cycles
-  stay in their order.
+  stay in their order. So an event that crosses a cycle line can continue without having begun:
+  `repeat("a").slow("2").every_nth(2, p => p.reversed(), including: 0)` has no beginnings at all, and
+  a player stays silent. Making each piece begin would stop two reversals from restoring the event.
 - **What is a speed of zero or less?** Refused, since no slowing down could undo a speed of zero.
 
 ## Rules that must always hold
@@ -25,8 +31,8 @@
    - A part that holds no value at all is skipped in one step, however many cycles it has.
    - Beyond that, a speed or a shift takes one step, a stack asks each of its layers, a sequence
      finds its first slot by halving, and what's found is sorted. Longer numbers slow each step.
-7. I can release my program whatever type of value my patterns hold. It has none of the package's
-   claims to prove, unless my own proofs rely on them.
+7. Unless my own proofs rely on the package's claims, my release has none of them to prove, so no
+   type of value can stop it.
 
 ## Other rules
 - An empty span has no events, even in the middle of one. A pattern of no items is silent.
