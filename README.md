@@ -79,7 +79,7 @@ time, and proved.stet has the laws about several calls.
 
 Your release doesn't repeat these proofs, unless one of yours relies on them, as a claim on a
 function that queries does. Then they're proved again for your type of value, which isn't sure to
-succeed. test/release.sh tries `()`, a stored function and a pattern.
+succeed. slow/release_with_claim.sh tries `()`, a stored function and a pattern.
 
 **Queries**
 - At each instant of your span, a query shows just the events that the pattern plays, with the right

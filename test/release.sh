@@ -50,7 +50,8 @@ test "$(out/main)" = "[2, 2, 2] [1 0..1]"
 head -n 1 out/main.report | grep "has no proved claims"
 
 # Any claim on a function that queries makes the release prove the package's claims again, for the
-# user's types.
+# user's types. That takes over a minute, so it's left to slow/release_with_claim.sh.
+[ "${1:-}" = --with-claim ] || exit 0
 awk '{ print } /^fn count_events/ { print "  claim result >= 0\n" }' src/main.stet > claimed
 mv claimed src/main.stet
 stet release
