@@ -1,21 +1,7 @@
 # Notes
 
 ## Open questions about the spec
-- **Does "works out only the events that touch it" make every silent span cheap?** Taken as no: see
-  rule 6. `silence().every_nth(1_000_000_000_000, _ => repeat("a")).reversed().fast("100000000")`
-  has no events in 0..1, but its reversal takes 100 million steps there, which is minutes. Making
-  that cheap in general would mean finding a pattern's next event without walking to it. Likewise
-  `sequence([repeat("a").slow("3000000")])` takes 6 s and 440 MB to find one event in 0..3000000.
-- **Does `map` have to cope with long chains of variations?** Taken as no. Its cost doubles with each
-  `every_nth`, so after 22 it takes 3 GB, and a few more would exhaust memory. Mapping at each query
-  would avoid that, but `map` could then take only a named function that can't fail, and no closure.
-- **Which repetition is "every third"?** Taken as plain English: the third, the sixth and so on,
-  which are cycles 2, 5, 8. TidalCycles changes cycles 0, 3, 6, so the caller can choose the first.
-- **What does reversing an endless pattern mean?** Each cycle is played backward, and the cycles
-  stay in their order. So an event that crosses a cycle line can continue without having begun:
-  `repeat("a").slow("2").every_nth(2, p => p.reversed(), including: 0)` has no beginnings at all, and
-  a player stays silent. Making each piece begin would stop two reversals from restoring the event.
-- **What is a speed of zero or less?** Refused, since no slowing down could undo a speed of zero.
+None.
 
 ## Rules that must always hold
 1. However I cut time into adjoining queries, I get the same beginnings: none lost, none doubled.
@@ -28,11 +14,19 @@
    - Each part of a pattern is asked only about the time in my span at which it can be seen.
    - In that time, a `repeat` or a reversal takes a step for each of its cycles, a sequence for each
      of its slots, and an `every_nth` for each of its rounds. That's so even if they have no events.
-   - A part that holds no value at all is skipped in one step, however many cycles it has.
+   - A part that holds no value at all, or has none left after `keep`, is skipped in one step,
+     however many cycles it has.
    - Beyond that, a speed or a shift takes one step, a stack asks each of its layers, a sequence
      finds its first slot by halving, and what's found is sorted. Longer numbers slow each step.
+   - The one exception: for each main event of a combination or a mask that touches my span, the
+     second pattern may be asked about the instant at which that event starts. Nothing works through
+     the time in between, or the second's other events, however fast it runs.
 7. Unless my own proofs rely on the package's claims, my release has none of them to prove, so no
    type of value can stop it.
+8. An event's value, and whether it's there at all, never depend on which span touching it I ask about.
+9. A mask and its opposite together give exactly the original events: none lost, none doubled.
+10. Combining, masking and keeping never move, shorten or cut an event.
+11. The package's own fraction arithmetic only divides by a denominator above zero.
 
 ## Other rules
 - An empty span has no events, even in the middle of one. A pattern of no items is silent.
@@ -45,3 +39,19 @@
 - An event that's visible without a break comes as one event, however many cycles it lasts. But the
   two versions of an `every_nth` count as different layers, so an event is cut where they switch.
 - A variation replaces a cycle with the same cycle of the changed pattern, and delays nothing.
+- An event meets whatever a second pattern shows, begun or continued, at the instant when its own full
+  extent starts. At a boundary that's the event that starts. One that's hidden by its slot isn't met.
+- Combining gives an event for each meeting, equal ones included, in the order of the main pattern's
+  layers and then the second's. An event that meets nothing is dropped, unless there's a fallback.
+- A mask keeps an event once, however many it meets.
+- My functions may be called while a pattern is built, even for values that never meet. A 64-note
+  melody, combined in turn with three patterns of 16 values, builds and answers in two seconds or so.
+
+### Settled by the owner
+- A silent span needn't be cheap, beyond what rule 6 says. A fast, nearly silent reversal takes a step
+  for each of its cycles, and a long event in a sequence takes time and memory for each of its slots.
+- `map` needn't cope with long chains of variations. Its cost doubles with each `every_nth`.
+- "Every third" is the third, the sixth and so on: cycles 2, 5, 8, unless I choose others.
+- Reversing plays each cycle backward, and the cycles stay in their order. So an event that crosses a
+  cycle line can continue without ever having begun.
+- A speed of zero or less is refused.
