@@ -61,6 +61,10 @@ A `Pattern<T>` holds any value that can be copied and doesn't borrow, so use `Te
 `whole`, and the visible `part`. A player asks about one span after another, and starts the events
 for which `is_beginning()` is true. `p.beginnings(span)` returns only those.
 
+**A reversed event that crosses a cycle line may never begin,** because each cycle is mirrored by
+itself. `repeat(x).slow("2").every_nth(2, p => p.reversed(), including: 0)` has only continuations,
+so a player stays silent.
+
 A query's work grows with the cycles and slots that its span covers in each part of the pattern, and
 not with how late it is. A silent cycle costs as much as any other, unless it's in a part that holds
 no value at all, so a pattern that's very fast and nearly silent can be slow to query. In a sequence,
