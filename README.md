@@ -107,6 +107,7 @@ succeed. slow/release_with_claim.sh tries `()`, a stored function and a pattern.
 **Fractions**
 - Adding, subtracting, multiplying, dividing, rounding down and `is_before` are exact.
 - Fractions are in lowest terms, so `==` and `is_beginning` compare their values.
+- Reducing a fraction or rounding it down only ever divides by a denominator above zero.
 
 ### Only tested
 These are tried by examples and on random patterns, which are also compared with a separate plain
@@ -123,7 +124,7 @@ ends of an Int and beyond.
   holds no value. Rule 6 of NOTES.md says exactly what it works through. No bound on that is proved.
 
 ### Checked at run time
-A call panics on a speed or a weight that isn't above zero, a period below one, a zero denominator
-or divisor, a span that ends before it starts, or nesting that's too deep for the stack.
+A call panics if you give it a speed or a weight that isn't above zero, a period below one, a zero
+denominator or divisor, a span that ends before it starts, or nesting that's too deep for the stack.
 
 `Sound`, `Rational`, `Interval`, `Instant` and the spec functions are exported only for claims.

@@ -88,8 +88,8 @@ pub fn Integer.neg(self) -> Integer {
 }
 
 // Divides, and rounds down.
-pub fn Integer.floor_div(self, divisor: Integer) -> Integer {
-  require divisor.sign() > 0
+internal fn Integer.floor_div(self, divisor: Integer) -> Integer {
+  proved require divisor.value() > 0
   claim result.value() * divisor.value() <= @value() < (result.value() + 1) * divisor.value()
 
   if @form is :small(a) and divisor.form is :small(b) { return Integer(a.floor_div(b)) }
@@ -98,8 +98,8 @@ pub fn Integer.floor_div(self, divisor: Integer) -> Integer {
 }
 
 // Divides a numerator and a denominator by their greatest common factor.
-pub fn lowest_terms(top: Integer, bottom: Integer) -> (Integer, Integer) {
-  require bottom.sign() > 0
+internal fn lowest_terms(top: Integer, bottom: Integer) -> (Integer, Integer) {
+  proved require bottom.value() > 0
   claim result.1.value() > 0 and result.0.value() * bottom.value() == top.value() * result.1.value()
   claim gcd(result.0.value(), result.1.value()) == 1
 
