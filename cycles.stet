@@ -293,6 +293,38 @@ pub fn Pattern.map<T: Owned + Copy, U: Owned + Copy, E>(
   from_node(node)
 }
 
+// Turns the events whose values fail a test into rests. Nothing moves.
+//
+// `passes` is called here, for each value in the description, just as `map` calls its function.
+pub fn Pattern.keep<T: Owned + Copy, E>(self, passes: fn(T) -> Bool fails E) -> Pattern<T> fails E {
+  match @node {
+    :repeated(value) => if passes(value) { self } else { silence() }
+    :stacked(layers) => {
+      var kept = List<Pattern<T>>()
+      for layer in layers { kept.push(layer.keep(passes)) }
+      from_node(:stacked(kept))
+    }
+    :divided(slots) => {
+      var kept = List<Slot<T>>(), voices_before = Integer(0)
+      for Slot { start, share, item, .. } in slots {
+        slot = Slot { start, share, item: item.keep(passes), voices_before }
+        voices_before = voices_before.add(slot.item.voices)
+        kept.push(slot)
+      }
+
+      from_node(:divided(kept))
+    }
+    :retimed(timing, inner) => inner.keep(passes).retimed(timing)
+    :reversed(inner) => inner.keep(passes).reversed()
+    :varied(Variation { start, period, changed, usual }) => from_node(:varied(Variation {
+      start,
+      period,
+      changed: changed.keep(passes),
+      usual: usual.keep(passes),
+    }))
+  }
+}
+
 // The events that touch a span, ordered by where their visible parts start. Those that start
 // together are in the order of their layers. An empty span has none.
 pub fn Pattern.query(self, span: Span) -> List<Event<T>> {

@@ -190,3 +190,18 @@ test "a pattern doesn't grow when it's adjusted or reversed over and over" {
 
   expect nudged == tune.late("1/3") and flipped == tune
 }
+
+test "keeping some values turns the others into rests" {
+  drums = notes("kick hat snare hat").every_nth(3, bar => bar.reversed())
+  wanted = "hat"
+  expect shown(drums.keep(drum => drum == wanted), "1", "3")
+    == "hat 5/4..3/2, hat 7/4..2, hat 2..9/4, hat 5/2..11/4"
+  expect shown(drums.fast("1000000000000").keep(drum => drum == "cowbell"), "0", "1") == ""
+}
+
+test "a failure in the caller's test is passed on" {
+  expect notes("1 x")
+    .keep(name => (name.to_int() else fail UnknownNote { name }) > 0) fails UnknownNote {
+      name: "x",
+    }
+}

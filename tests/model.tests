@@ -69,6 +69,8 @@ fn play(recipe: Recipe, arc: Arc, path: List<Int>) -> List<Sound> {
       play_moved(inner, Arc.cycle(n), backward, arc.within(Arc.cycle(n)), path)
     })
     :negated(inner) => play(inner, arc, path).map(sound => Sound { ..sound, value: -sound.value })
+    :kept(parity, inner) =>
+      play(inner, arc, path).filter(sound => sound.value.floor_mod(2) == parity)
     :varied(period, including, changed, usual) => arc.cycles().flat_map(n => {
       part = arc.within(Arc.cycle(n))
       if minus(n, ratio(including)).remainder(period) == 0 {

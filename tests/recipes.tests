@@ -17,6 +17,7 @@ pub type Recipe =
   | late(Ratio, Recipe)
   | reversed(Recipe)
   | negated(Recipe)
+  | kept(Int, Recipe)  // Only the values that leave this remainder when they're halved.
   | varied(Int, Int, Recipe, Recipe)  // The period, a cycle that's changed, changed and usual.
 
 // A small recipe has only small numbers. An extreme one also has empty lists, and numbers that are
@@ -75,7 +76,7 @@ pub fn random_recipe(edit rng: Rng, scale: Scale, depth: Int = 5) -> Recipe {
   }
 
   inner = random_recipe(edit rng, scale, depth - 1)
-  match rng.below(11) {
+  match rng.below(12) {
     0 => :stack(among_others(inner, edit rng, scale, depth))
     1 => :sequence(among_others(inner, edit rng, scale, depth))
     2 => :weighted(
@@ -89,6 +90,7 @@ pub fn random_recipe(edit rng: Rng, scale: Scale, depth: Int = 5) -> Recipe {
     7 => :late(random_time(edit rng, scale), inner)
     8 => :reversed(inner)
     9 => :negated(inner)
+    10 => :kept(rng.below(2), inner)
     else => {
       changed = if rng.chance(0.5) {
         Recipe.reversed(inner)
@@ -141,6 +143,7 @@ pub fn build(recipe: Recipe) -> Pattern<Int> {
     :late(shift, inner) => build(inner).late(shift.fraction())
     :reversed(inner) => build(inner).reversed()
     :negated(inner) => build(inner).map(value => -value)
+    :kept(parity, inner) => build(inner).keep(value => value.floor_mod(2) == parity)
     :varied(period, including, changed, usual) =>
       build(usual).every_nth(period, _ => build(changed), including)
   }

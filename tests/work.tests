@@ -17,6 +17,7 @@ type Wrapper =
   | usually
   | rarely
   | mapped
+  | kept
 
 // None of these leaves a gap, or plays the pattern at more than three times its speed.
 fn wrap(pattern: Pattern<Int>, wrapper: Wrapper) -> Pattern<Int> {
@@ -32,6 +33,7 @@ fn wrap(pattern: Pattern<Int>, wrapper: Wrapper) -> Pattern<Int> {
     :usually => pattern.every_nth(Int.max_value(), usual => usual.reversed())
     :rarely => pattern.every_nth(2, usual => usual.reversed(), including: 0)
     :mapped => pattern.map(value => value + 1)
+    :kept => pattern.keep(value => value > 0)
   }
 }
 
@@ -58,6 +60,12 @@ test "a part that holds no value is skipped, however many of its cycles the span
   expect hush.query(Span(vast.neg(), vast)).is_empty()
   expect cycles.sequence([hush, cycles.repeat(1)]).query(Span.cycle(0)).map(event => event.whole)
     == [Span("1/2", "1")]
+}
+
+test "a part that has no value left is skipped, while the rest plays on" {
+  dense = wrap(wrap(cycles.steps([1, 2]).fast(vast), each(Wrapper.all)), each(Wrapper.all))
+  kept = cycles.stack([dense, cycles.repeat(-1)]).keep(value => value < 0)
+  expect kept.query(Span.cycle(0)).map(event => event.value) == [-1]
 }
 
 const period = 1_000_000_000_000
