@@ -2,7 +2,7 @@
 
 pub module
 
-part src/meaning, src/query, src/query_proofs, src/shape
+part src/meaning, src/meeting, src/query, src/query_proofs, src/shape
 
 import ./src/fraction
 import ./src/grid { Cycles, Grid }
@@ -48,6 +48,7 @@ type Node<T: Owned + Copy> =
   | retimed(Grid, Pattern<T>)
   | reversed(Pattern<T>)
   | varied(Variation<T>)
+  | masked(Mask<T>)
 
 // The part of every cycle that one item gets. A node's slots are in order, and cover 0 to 1.
 type Slot<T: Owned + Copy> {
@@ -71,6 +72,10 @@ type Variation<T: Owned + Copy> {
   changed: Pattern<T>,
   usual: Pattern<T>,
 }
+
+// Plays the events of `main` that meet something in `second`, or just the others. The second's
+// values don't matter, and have been replaced so that their type needn't be known.
+type Mask<T: Owned + Copy> { main: Pattern<T>, second: Pattern<Int>, is_opposite: Bool }
 
 // `whole` is the event's full extent, and `part` is what's visible of it.
 pub data Event<T: Owned + Copy> { value: T, whole: Span, part: Span }
@@ -288,6 +293,8 @@ pub fn Pattern.map<T: Owned + Copy, U: Owned + Copy, E>(
     :reversed(inner) => return inner.map(change).reversed()
     :varied(Variation { start, period, changed, usual }) =>
       :varied(Variation { start, period, changed: changed.map(change), usual: usual.map(change) })
+    :masked(Mask { main, second, is_opposite }) =>
+      :masked(Mask { main: main.map(change), second, is_opposite })
   }
 
   from_node(node)
@@ -322,8 +329,27 @@ pub fn Pattern.keep<T: Owned + Copy, E>(self, passes: fn(T) -> Bool fails E) -> 
       changed: changed.keep(passes),
       usual: usual.keep(passes),
     }))
+    :masked(mask) => from_node(:masked(Mask { ..mask, main: mask.main.keep(passes) }))
   }
 }
+
+// Keeps the events that meet anything in `second`. An event meets whatever is visible there at the
+// instant when its own full extent starts.
+pub fn Pattern.mask<T: Owned + Copy, U: Owned + Copy>(self, second: Pattern<U>) -> Pattern<T> {
+  // Nothing is left, so a query can skip it all.
+  if second.voices == Integer(0) { return silence() }
+  from_node(:masked(Mask { main: self, second: second.rhythm(), is_opposite: false }))
+}
+
+// Keeps just the events that `mask` drops.
+pub fn Pattern.opposite_mask<T: Owned + Copy, U: Owned + Copy>(
+  self,
+  second: Pattern<U>,
+) -> Pattern<T> {
+  from_node(:masked(Mask { main: self, second: second.rhythm(), is_opposite: true }))
+}
+
+fn Pattern.rhythm(self) -> Pattern<Int> { @map(_ => 0) }
 
 // The events that touch a span, ordered by where their visible parts start. Those that start
 // together are in the order of their layers. An empty span has none.
@@ -383,6 +409,7 @@ fn Node.voices(self) -> Integer {
     :divided(slots) => total_voices(slots.map(slot => slot.item))
     :retimed(_, inner) | :reversed(inner) => inner.voices
     :varied(variation) => variation.changed.voices.add(variation.usual.voices)
+    :masked(mask) => mask.main.voices
   }
 }
 

@@ -205,3 +205,29 @@ test "a failure in the caller's test is passed on" {
       name: "x",
     }
 }
+
+test "a mask keeps each event that meets anything once, and its opposite keeps the others" {
+  gate = sequence([stack([repeat(1), repeat(1)]), silence()])
+  expect shown(notes("a b c").mask(gate), "0", "1") == "a 0..1/3, b 1/3..2/3"
+  expect shown(notes("a b c").mask(gate), "1/2", "1") == "b 1/2..2/3 of 1/3..2/3"
+  expect shown(notes("a b c").opposite_mask(gate), Fraction(each(0, 1), 2), "1") == "c 2/3..1"
+}
+
+test "a continuation is met, but an event that's hidden outside its slot isn't" {
+  gate = sequence([note("x").slow("2"), silence()])
+  expect shown(notes("a b").mask(gate), "0", "2") == "a 0..1/2, a 1..3/2"
+}
+
+test "at a boundary an event meets what starts there, in a reversed pattern too" {
+  gate = sequence([repeat(()), silence()])
+  expect shown(notes("a b").mask(gate), "0", "1") == "a 0..1/2"
+  expect shown(notes("a b").mask(gate.reversed()), "0", "1") == "b 1/2..1"
+  expect shown(notes("a b").mask(gate).reversed(), "0", "1") == "a 1/2..1"
+}
+
+test "a hundred variations share the pattern that they mask" {
+  gate = sequence([repeat(()), silence()])
+  var tune = notes("a b")
+  for period in 2..102 { tune = tune.every_nth(period, usual => usual.mask(gate)) }
+  expect values(tune, "0", "4") == "abaaa"
+}

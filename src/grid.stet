@@ -114,6 +114,18 @@ pub fn Grid.cycles(self, times: Span) -> Cycles {
   Cycles { coming: positions.start.floor(), end: positions.end }
 }
 
+// The number of the cycle that's playing just after a time.
+pub fn Grid.cycle_at(self, time: Fraction) -> Fraction {
+  cycle = @position_at(time).floor()
+  if @is_past(time, cycle) { cycle } else { cycle.sub(Fraction(1)) }
+}
+
+// Whether the position is above `position` just after a time. If they coincide, that depends on
+// which way the grid runs.
+pub fn Grid.is_past(self, time: Fraction, position: Fraction) -> Bool {
+  time.is_before(@time_at(position)) != @length.is_positive()
+}
+
 fn Grid.time_at(self, position: Fraction) -> Fraction {
   claim result.value() == @value().time_at(position.value())
 

@@ -18,6 +18,7 @@ pub spec fn Pattern.plays(self, sound: Sound<T>) -> Int {
     :retimed(grid, inner) => inner.plays(located(sound, grid.value()))
     :reversed(inner) => inner.plays(mirrored(sound))
     :varied(variation) => variation.plays(sound)
+    :masked(mask) => mask.plays(sound)
   }
 }
 
@@ -52,6 +53,23 @@ spec fn Variation.changes(self, cycle: Int) -> Bool { (cycle - @start) % @period
 
 spec fn Variation.plays(self, sound: Sound<T>) -> Int {
   if @changes(sound.instant.cycle()) { @changed.plays(sound) } else { @usual.plays(sound) }
+}
+
+// Whether the pattern shows this value, begun or continued, at the instant when `time` starts.
+spec fn Pattern.plays_at(self, time: Rational, value: T) -> Bool {
+  any extent: Interval {
+    @plays(Sound { value, whole: extent, instant: timeline.just_after(time) }) > 0
+  }
+}
+
+spec fn Pattern.is_heard_at(self, time: Rational) -> Bool {
+  any value: T { @plays_at(time, value) }
+}
+
+spec fn Mask.keeps(self, start: Rational) -> Bool { @second.is_heard_at(start) != @is_opposite }
+
+spec fn Mask.plays(self, sound: Sound<T>) -> Int {
+  if @keeps(sound.whole.start) { @main.plays(sound) } else { 0 }
 }
 
 // The same sound, with its times counted in the timing's own cycles.

@@ -5,10 +5,14 @@ part of cycles
 // A pattern that's worked out a cycle at a time cuts a longer event into pieces.
 type Piece<T: Owned + Copy> { voice: Integer, event: Event<T> }
 
+// How much of its span a search has to cover.
+type Reach = whole_span | first_instant
+
 // The pieces that a query of `span` has found so far, in `pattern`.
 type Search<T: Owned + Copy> {
   pattern: ProofOnly<Pattern<T>>,
   span: Span,
+  reach: Reach = :whole_span,
   found: List<Piece<T>> = [],
 }
   claim every piece in @found { piece.is_from(@pattern, @span) }
@@ -30,16 +34,18 @@ fn Search.collect(edit self, pattern: Pattern<T>, voice: Integer, grid: Grid, wi
     return
   }
 
+  needed = if @reach == :first_instant { pattern.first_step(grid, window) } else { window }
   match pattern.node {
-    :repeated(value) => @collect_repeats(value, voice, grid, window)
-    :stacked(layers) => @collect_layers(layers, voice, grid, window)
-    :divided(slots) => @collect_slots(slots, voice, grid, window)
+    :repeated(value) => @collect_repeats(value, voice, grid, needed)
+    :stacked(layers) => @collect_layers(layers, voice, grid, needed)
+    :divided(slots) => @collect_slots(slots, voice, grid, needed)
     :retimed(timing, inner) => {
       proof nesting_locates_twice<T>(grid.value(), timing.value())
-      @collect(inner, voice, grid.nest(timing), window)
+      @collect(inner, voice, grid.nest(timing), needed)
     }
-    :reversed(inner) => @collect_backward(inner, voice, grid, window)
-    :varied(variation) => @collect_rounds(variation, voice, grid, window)
+    :reversed(inner) => @collect_backward(inner, voice, grid, needed)
+    :varied(variation) => @collect_rounds(variation, voice, grid, needed)
+    :masked(mask) => @collect_masked(mask, voice, grid, needed)
   }
 }
 

@@ -48,6 +48,7 @@ spec fn Node.voice_count(self) -> Int {
     :divided(slots) => slot_voices(slots)
     :retimed(_, inner) | :reversed(inner) => inner.voices.value()
     :varied(variation) => variation.changed.voices.value() + variation.usual.voices.value()
+    :masked(mask) => mask.main.voices.value()
   }
 }
 
@@ -69,6 +70,7 @@ spec fn Pattern.has_voice(self, voice: Int, value: T) -> Bool {
     :divided(slots) => slots_have_voice(slots, voice, value)
     :retimed(_, inner) | :reversed(inner) => inner.has_voice(voice, value)
     :varied(variation) => variation.has_voice(voice, value)
+    :masked(mask) => mask.main.has_voice(voice, value)
   }
 }
 

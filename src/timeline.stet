@@ -5,6 +5,8 @@ import ./rational { Rational, whole }
 // The instant just after a time, or just before it. Reversing turns the one into the other.
 pub spec data Instant { time: Rational, is_just_after: Bool }
 
+pub spec fn just_after(time: Rational) -> Instant { Instant { time, is_just_after: true } }
+
 pub spec fn Instant.is_past(self, time: Rational) -> Bool {
   if @is_just_after { not @time.is_below(time) } else { time.is_below(@time) }
 }

@@ -2,7 +2,9 @@
 
 import cycles { Fraction, Pattern, Span }
 import random { Rng }
-import ./recipes { Scale, build, random_recipe, random_speed, random_time, random_times }
+import ./recipes {
+  Scale, build, random_recipe, random_second, random_speed, random_time, random_times,
+}
 
 fn random_span(edit rng: Rng, scale: Scale) -> Span {
   (from, _, to) = random_times(edit rng, scale)
@@ -90,3 +92,14 @@ test "a shift of any size moves every event by exactly that much" (seed: Int) {
 }
 
 fn moved(span: Span, shift: Fraction) -> Span { Span(span.start.add(shift), span.end.add(shift)) }
+
+test "a mask and its opposite together give exactly the original events" (seed: Int) {
+  scale = each(Scale.all)
+  var rng = random.new(seed)
+  main = build(random_recipe(edit rng, scale))
+  second = build(random_second(edit rng, scale))
+  span = random_span(edit rng, scale)
+  original = main.query(span)
+  both = main.mask(second).query(span) + main.opposite_mask(second).query(span)
+  expect both.map(event => "{event}").sorted() == original.map(event => "{event}").sorted()
+}

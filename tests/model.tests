@@ -71,6 +71,10 @@ fn play(recipe: Recipe, arc: Arc, path: List<Int>) -> List<Sound> {
     :negated(inner) => play(inner, arc, path).map(sound => Sound { ..sound, value: -sound.value })
     :kept(parity, inner) =>
       play(inner, arc, path).filter(sound => sound.value.floor_mod(2) == parity)
+    :masked(main, second) =>
+      play(main, arc, path).filter(sound => not met_by(sound, second).is_empty())
+    :opposite_masked(main, second) =>
+      play(main, arc, path).filter(sound => met_by(sound, second).is_empty())
     :varied(period, including, changed, usual) => arc.cycles().flat_map(n => {
       part = arc.within(Arc.cycle(n))
       if minus(n, ratio(including)).remainder(period) == 0 {
@@ -80,6 +84,12 @@ fn play(recipe: Recipe, arc: Arc, path: List<Int>) -> List<Sound> {
       }
     })
   }
+}
+
+// Plays the second for a while from where the sound starts, and takes what's visible at once.
+fn met_by(sound: Sound, second: Recipe) -> List<Sound> {
+  from = sound.whole.from
+  play(second, Arc { from, to: plus(from, ratio(1, 16)) }, []).filter(met => met.part.from == from)
 }
 
 fn play_slots(items: [(Ratio, Recipe)], n: Ratio, arc: Arc, path: List<Int>) -> List<Sound> {

@@ -18,6 +18,8 @@ pub type Recipe =
   | reversed(Recipe)
   | negated(Recipe)
   | kept(Int, Recipe)  // Only the values that leave this remainder when they're halved.
+  | masked(Recipe, Recipe)
+  | opposite_masked(Recipe, Recipe)
   | varied(Int, Int, Recipe, Recipe)  // The period, a cycle that's changed, changed and usual.
 
 // A small recipe has only small numbers. An extreme one also has empty lists, and numbers that are
@@ -76,7 +78,7 @@ pub fn random_recipe(edit rng: Rng, scale: Scale, depth: Int = 5) -> Recipe {
   }
 
   inner = random_recipe(edit rng, scale, depth - 1)
-  match rng.below(12) {
+  match rng.below(14) {
     0 => :stack(among_others(inner, edit rng, scale, depth))
     1 => :sequence(among_others(inner, edit rng, scale, depth))
     2 => :weighted(
@@ -91,6 +93,8 @@ pub fn random_recipe(edit rng: Rng, scale: Scale, depth: Int = 5) -> Recipe {
     8 => :reversed(inner)
     9 => :negated(inner)
     10 => :kept(rng.below(2), inner)
+    11 => :masked(inner, random_second(edit rng, scale, depth))
+    12 => :opposite_masked(inner, random_second(edit rng, scale, depth))
     else => {
       changed = if rng.chance(0.5) {
         Recipe.reversed(inner)
@@ -100,6 +104,16 @@ pub fn random_recipe(edit rng: Rng, scale: Scale, depth: Int = 5) -> Recipe {
 
       :varied(random_period(edit rng, scale), random_cycle(edit rng, scale), changed, inner)
     }
+  }
+}
+
+// It often has rests, so that some events meet nothing.
+pub fn random_second(edit rng: Rng, scale: Scale, depth: Int = 5) -> Recipe {
+  second = random_recipe(edit rng, scale, rng.below(depth))
+  if rng.chance(0.5) {
+    second
+  } else {
+    :late(random_time(edit rng, scale), :sequence([second, :rest]))
   }
 }
 
@@ -144,6 +158,8 @@ pub fn build(recipe: Recipe) -> Pattern<Int> {
     :reversed(inner) => build(inner).reversed()
     :negated(inner) => build(inner).map(value => -value)
     :kept(parity, inner) => build(inner).keep(value => value.floor_mod(2) == parity)
+    :masked(main, second) => build(main).mask(build(second))
+    :opposite_masked(main, second) => build(main).opposite_mask(build(second))
     :varied(period, including, changed, usual) =>
       build(usual).every_nth(period, _ => build(changed), including)
   }

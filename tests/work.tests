@@ -18,6 +18,8 @@ type Wrapper =
   | rarely
   | mapped
   | kept
+  | masked
+  | opposite_masked
 
 // None of these leaves a gap, or plays the pattern at more than three times its speed.
 fn wrap(pattern: Pattern<Int>, wrapper: Wrapper) -> Pattern<Int> {
@@ -34,6 +36,8 @@ fn wrap(pattern: Pattern<Int>, wrapper: Wrapper) -> Pattern<Int> {
     :rarely => pattern.every_nth(2, usual => usual.reversed(), including: 0)
     :mapped => pattern.map(value => value + 1)
     :kept => pattern.keep(value => value > 0)
+    :masked => pattern.mask(pattern)
+    :opposite_masked => pattern.opposite_mask(pattern.opposite_mask(pattern))
   }
 }
 
@@ -66,6 +70,21 @@ test "a part that has no value left is skipped, while the rest plays on" {
   dense = wrap(wrap(cycles.steps([1, 2]).fast(vast), each(Wrapper.all)), each(Wrapper.all))
   kept = cycles.stack([dense, cycles.repeat(-1)]).keep(value => value < 0)
   expect kept.query(Span.cycle(0)).map(event => event.value) == [-1]
+}
+
+test "a second pattern is only asked about one instant, however fast it runs and however long ago" {
+  dense = wrap(wrap(cycles.steps([1, 2]).fast(vast), each(Wrapper.all)), each(Wrapper.all))
+  second = dense.fast(vast)
+  long = cycles.repeat(0).slow(vast).late(each(Fraction(0), Fraction(5, 11)))
+  span = Span(vast.sub("1"), vast.add("1"))
+  expect long.mask(second).query(span) == long.query(span)
+  expect long.opposite_mask(second).query(span).is_empty()
+}
+
+test "a pattern that has only silence to meet is skipped" {
+  dense = cycles.steps([1, 2]).fast(vast)
+  hush = wrap(cycles.silence<Int>(), each(Wrapper.all))
+  expect dense.mask(hush).query(Span.cycle(0)).is_empty()
 }
 
 const period = 1_000_000_000_000
