@@ -49,6 +49,7 @@ type Node<T: Owned + Copy> =
   | reversed(Pattern<T>)
   | varied(Variation<T>)
   | masked(Mask<T>)
+  | combined(Combination<T>)
 
 // The part of every cycle that one item gets. A node's slots are in order, and cover 0 to 1.
 type Slot<T: Owned + Copy> {
@@ -76,6 +77,18 @@ type Variation<T: Owned + Copy> {
 // Plays the events of `main` that meet something in `second`, or just the others. The second's
 // values don't matter, and have been replaced so that their type needn't be known.
 type Mask<T: Owned + Copy> { main: Pattern<T>, second: Pattern<Int>, is_opposite: Bool }
+
+// A closure can't be stored, so the user's function has been worked out as a table. `main` plays
+// the numbers of its rows, and `second` those of its columns. One more column, the last, is for an
+// event that meets nothing. The cells are listed row by row, and each is a voice. An empty one is a
+// rest.
+type Combination<T: Owned + Copy> {
+  main: Pattern<Int>,
+  second: Pattern<Int>,
+  rows: Size,
+  columns: Size,
+  cells: List<T?>,
+}
 
 // `whole` is the event's full extent, and `part` is what's visible of it.
 pub data Event<T: Owned + Copy> { value: T, whole: Span, part: Span }
@@ -295,6 +308,10 @@ pub fn Pattern.map<T: Owned + Copy, U: Owned + Copy, E>(
       :varied(Variation { start, period, changed: changed.map(change), usual: usual.map(change) })
     :masked(Mask { main, second, is_opposite }) =>
       :masked(Mask { main: main.map(change), second, is_opposite })
+    :combined(Combination { main, second, rows, columns, cells }) => {
+      mapped = cells.map(cell => cell.map(value => change(value)))
+      :combined(Combination { main, second, rows, columns, cells: mapped })
+    }
   }
 
   from_node(node)
@@ -330,7 +347,57 @@ pub fn Pattern.keep<T: Owned + Copy, E>(self, passes: fn(T) -> Bool fails E) -> 
       usual: usual.keep(passes),
     }))
     :masked(mask) => from_node(:masked(Mask { ..mask, main: mask.main.keep(passes) }))
+    :combined(combination) => combination.with_cells(
+      combination.cells.map(cell => if cell is some(value) and passes(value) { cell } else { none })
+    )
   }
+}
+
+// The rows that have no value left are taken out of the main pattern, so that a query skips them.
+fn Combination.with_cells(self, take cells: List<T?>) -> Pattern<T> {
+  has_value = cells.chunks(@columns).map(row => row.any(cell => cell is not none))
+  Combination { ..self, main: keep_rows(@main, has_value), cells }.into_pattern()
+}
+
+fn keep_rows(main: Pattern<Int>, is_kept: [Bool]) -> Pattern<Int> { main.keep(row => is_kept[row]) }
+
+// Gives an event for each meeting of one of this pattern's events with one of `second`'s. An event
+// meets whatever is visible in `second` at the instant when its own full extent starts, and keeps
+// its own timing. If it meets nothing it's dropped, unless there's a `fallback` to meet instead.
+//
+// `join` is called here, for each pair of values in the two descriptions, even if they never meet.
+pub fn Pattern.combine<T: Owned + Copy, U: Owned + Copy, V: Owned + Copy, E>(
+  self,
+  second: Pattern<U>,
+  join: fn(T, U) -> V fails E,
+  fallback: U? = none,
+) -> Pattern<V> fails E {
+  (main, own_values) = @numbered()
+  (other, other_values) = second.numbered()
+  var cells = List<V?>()
+  for own in own_values {
+    for met in other_values { cells.push(some(join(own, met))) }
+    cells.push(fallback.map(met => join(own, met)))
+  }
+
+  (rows, columns) = (own_values.size, other_values.size + 1)
+  Combination { main, second: other, rows, columns, cells }.into_pattern()
+}
+
+// Lists the pattern's values, and replaces each with its place in the list.
+fn Pattern.numbered(self) -> (Pattern<Int>, List<T>) {
+  var values = List<T>()
+  numbers = @map(value => {
+    values.push(value)
+    values.size - 1
+  })
+
+  (numbers, values)
+}
+
+// A table with no values becomes silence, which a query skips.
+fn Combination.into_pattern(take self) -> Pattern<T> {
+  if @cells.all(cell => cell is none) { silence() } else { from_node(:combined(self)) }
 }
 
 // Keeps the events that meet anything in `second`. An event meets whatever is visible there at the
@@ -410,6 +477,7 @@ fn Node.voices(self) -> Integer {
     :retimed(_, inner) | :reversed(inner) => inner.voices
     :varied(variation) => variation.changed.voices.add(variation.usual.voices)
     :masked(mask) => mask.main.voices
+    :combined(combination) => Integer(combination.cells.size)
   }
 }
 

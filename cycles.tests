@@ -231,3 +231,86 @@ test "a hundred variations share the pattern that they mask" {
   for period in 2..102 { tune = tune.every_nth(period, usual => usual.mask(gate)) }
   expect values(tune, "0", "4") == "abaaa"
 }
+
+fn plus(a: Text, b: Text) -> Text { "{a}+{b}" }
+
+test "an event meets what's playing when it starts, even if that's before the span" {
+  tune = notes("c e g").combine(notes("loud soft"), plus)
+  expect shown(tune, "0", "1") == "c+loud 0..1/3, e+loud 1/3..2/3, g+soft 2/3..1"
+  expect shown(tune, "1/2", "1") == "e+loud 1/2..2/3 of 1/3..2/3, g+soft 2/3..1"
+}
+
+test "reversing a combination keeps its meetings, and reversing the second changes them" {
+  (tune, accents) = (notes("c e g"), notes("loud soft"))
+  expect shown(tune.combine(accents, plus).reversed(), "0", "1")
+    == "g+soft 0..1/3, e+loud 1/3..2/3, c+loud 2/3..1"
+  expect shown(tune.combine(accents.reversed(), plus), "0", "1")
+    == "c+soft 0..1/3, e+soft 1/3..2/3, g+loud 2/3..1"
+}
+
+test "a chord gives an event for each of its notes" {
+  rhythm = weighted<Text>([("3", note("x")), ("3", note("x")), ("2", note("x"))])
+  chords = sequence([stack([note("c"), note("e")]), note("g")])
+  expect shown(rhythm.combine(chords, plus), "0", "1")
+    == "x+c 0..3/8, x+e 0..3/8, x+c 3/8..3/4, x+e 3/8..3/4, x+g 3/4..1"
+}
+
+test "meetings are ordered by the main layers and then the second's, and equal ones stay" {
+  both = stack([note("b"), note("a")]).combine(stack([note("2"), note("1"), note("2")]), plus)
+  expect shown(both, "0", "1") == "b+2 0..1, b+1 0..1, b+2 0..1, a+2 0..1, a+1 0..1, a+2 0..1"
+}
+
+test "an event that meets nothing is dropped, unless there's a fallback" {
+  colors = sequence([note("red"), silence()])
+  expect shown(notes("a b c d").combine(colors, plus), "0", "1") == "a+red 0..1/4, b+red 1/4..1/2"
+  expect shown(notes("a b c d").combine(colors, plus, fallback: "white"), "0", "1")
+    == "a+red 0..1/4, b+red 1/4..1/2, c+white 1/2..3/4, d+white 3/4..1"
+}
+
+test "a meeting that isn't kept becomes a rest, and not the fallback" {
+  lit = notes("a b").combine(sequence([note("red"), silence()]), plus, fallback: "white")
+  expect shown(lit.keep(value => value != "a+red"), "0", "1") == "b+white 1/2..1"
+}
+
+test "a very long event meets a very fast pattern at once" {
+  long: Fraction = "1000000000000"
+  colors = alternate([note("red"), note("green"), note("blue")]).fast(long)
+  expect note("pad")
+      .slow(long)
+      .late("1")
+      .combine(colors, plus)
+      .query(Span(long, long.add("2")))
+      .map(event => "{event}")
+    == [
+      "pad+green 1000000000000..1000000000001 of 1..1000000000001",
+      "pad+blue 1000000000001..1000000000002 of 1000000000001..2000000000001",
+    ]
+}
+
+test "a combination that's the second pattern keeps the meetings of its own events" {
+  tune = notes("c e g").combine(notes("loud soft"), plus)
+  expect shown(notes("x y").combine(tune, plus), "0", "1") == "x+c+loud 0..1/2, y+e+loud 1/2..1"
+}
+
+test "values of any types are combined, by a function that may use local variables" {
+  dimmer = 0.5
+  lamps = steps([1, 2])
+    .combine(steps([1.0, 0.5]), (number, level) => Lamp { number, level: level * dimmer })
+  expect lamps.query(Span.cycle(0)).map(event => event.value)
+    == [Lamp { number: 1, level: 0.5 }, Lamp { number: 2, level: 0.25 }]
+}
+
+test "a value or a fallback that's none isn't taken for a rest" {
+  nothing: Int? = none
+  second = sequence([steps<Int?>([7, none]), silence()])
+  met = notes("a b c d").combine(second, (_, number) => number, fallback: some(nothing))
+  expect met.map(same => same).keep(_ => true).query(Span.cycle(0)).map(event => event.value)
+    == [7, none, none, none]
+}
+
+test "a failure in the caller's join is passed on" {
+  expect repeat(1).combine(
+    notes("1 x"),
+    (n, name) => n + (name.to_int() else fail UnknownNote { name }),
+  ) fails UnknownNote { name: "x" }
+}

@@ -19,6 +19,7 @@ pub spec fn Pattern.plays(self, sound: Sound<T>) -> Int {
     :reversed(inner) => inner.plays(mirrored(sound))
     :varied(variation) => variation.plays(sound)
     :masked(mask) => mask.plays(sound)
+    :combined(combination) => combination.plays(sound)
   }
 }
 
@@ -70,6 +71,30 @@ spec fn Mask.keeps(self, start: Rational) -> Bool { @second.is_heard_at(start) !
 
 spec fn Mask.plays(self, sound: Sound<T>) -> Int {
   if @keeps(sound.whole.start) { @main.plays(sound) } else { 0 }
+}
+
+// Whether an event that starts at `start` meets this column.
+spec fn Combination.meets(self, start: Rational, column: Int) -> Bool {
+  if @second.is_heard_at(start) { @second.plays_at(start, column) } else { column == @columns - 1 }
+}
+
+spec fn Combination.holds(self, cell: Int, value: T) -> Bool {
+  0 <= cell < @cells.size and @cells[cell] is some(own) and identical(own, value)
+}
+
+// How many of the meetings of an event in this row give this value.
+spec fn Combination.gives(self, row: Int, start: Rational, value: T) -> Int {
+  range_list(0, @columns)
+    .count(column => @meets(start, column) and @holds(row * @columns + column, value))
+}
+
+spec fn Combination.plays(self, sound: Sound<T>) -> Int {
+  range_list(0, @rows)
+    .sum(row => @main.plays(sound.with_number(row)) * @gives(row, sound.whole.start, sound.value))
+}
+
+spec fn Sound.with_number(self, number: Int) -> Sound<Int> {
+  Sound { value: number, whole: @whole, instant: @instant }
 }
 
 // The same sound, with its times counted in the timing's own cycles.

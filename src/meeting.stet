@@ -19,7 +19,7 @@ fn values_at(pattern: Pattern<Int>, time: Fraction) -> Set<Int> {
 
 // Cuts a window short at the end of the cycle or the slot that it starts in.
 fn Pattern.first_step(self, grid: Grid, window: Span) -> Span {
-  if @node is :stacked(_) | :retimed(..) | :masked(_) { return window }
+  if @node is :stacked(_) | :retimed(..) | :masked(_) | :combined(_) { return window }
 
   cycle = grid.cycle_at(window.start)
   :divided(slots) = @node else return cut_short(window, grid.cycle_times(cycle).end)
@@ -47,4 +47,47 @@ fn Search.collect_masked(edit self, mask: Mask<T>, voice: Integer, grid: Grid, w
 
 fn Mask.lets_through(self, start: Fraction) -> Bool {
   values_at(@second, start).is_empty() == @is_opposite
+}
+
+fn Search.collect_combined(
+  edit self,
+  combination: Combination<T>,
+  voice: Integer,
+  grid: Grid,
+  window: Span,
+) {
+  var main = Search<Int> { pattern: proof_only(combination.main), span: @span, reach: @reach }
+  main.collect(combination.main, Integer(0), grid, window)
+
+  // The pieces are joined first, so that the second is only asked once about each event.
+  events = main.into_events()
+  for event in events { @add_meetings(combination, voice, grid, event) }
+}
+
+fn Search.add_meetings(
+  edit self,
+  combination: Combination<T>,
+  voice: Integer,
+  grid: Grid,
+  event: Event<Int>,
+) {
+  Event { value: row, whole, part } = event
+  columns = combination.columns_met(grid.positions(whole).start)
+  for column in columns {
+    cell = combination.cell_at(row, column)
+    if combination.cells[cell] is some(value) {
+      @add(Piece { voice: voice.add(Integer(cell)), event: Event { value, whole, part } })
+    }
+  }
+}
+
+fn Combination.columns_met(self, start: Fraction) -> List<Int> {
+  met = values_at(@second, start)
+  if met.is_empty() { [@columns - 1] } else { met.keys() }
+}
+
+fn Combination.cell_at(self, row: Int, column: Int) -> Int {
+  require 0 <= row < @rows, 0 <= column < @columns
+
+  row * @columns + column
 }

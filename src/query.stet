@@ -46,6 +46,7 @@ fn Search.collect(edit self, pattern: Pattern<T>, voice: Integer, grid: Grid, wi
     :reversed(inner) => @collect_backward(inner, voice, grid, needed)
     :varied(variation) => @collect_rounds(variation, voice, grid, needed)
     :masked(mask) => @collect_masked(mask, voice, grid, needed)
+    :combined(combination) => @collect_combined(combination, voice, grid, needed)
   }
 }
 

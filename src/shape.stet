@@ -49,6 +49,7 @@ spec fn Node.voice_count(self) -> Int {
     :retimed(_, inner) | :reversed(inner) => inner.voices.value()
     :varied(variation) => variation.changed.voices.value() + variation.usual.voices.value()
     :masked(mask) => mask.main.voices.value()
+    :combined(combination) => combination.cells.size
   }
 }
 
@@ -71,6 +72,7 @@ spec fn Pattern.has_voice(self, voice: Int, value: T) -> Bool {
     :retimed(_, inner) | :reversed(inner) => inner.has_voice(voice, value)
     :varied(variation) => variation.has_voice(voice, value)
     :masked(mask) => mask.main.has_voice(voice, value)
+    :combined(combination) => combination.holds(voice, value)
   }
 }
 

@@ -1,6 +1,6 @@
 // The rules that users rely on, tried on random patterns without the model.
 
-import cycles { Fraction, Pattern, Span }
+import cycles { Event, Fraction, Pattern, Span }
 import random { Rng }
 import ./recipes {
   Scale, build, random_recipe, random_second, random_speed, random_time, random_times,
@@ -44,11 +44,19 @@ test "a narrower query shows the same events, cut to its span" (seed: Int) {
   var rng = random.new(seed)
   pattern = build(random_recipe(edit rng, scale))
   (a, b, c) = random_times(edit rng, scale)
-  narrow = Span(a.fraction(), b.fraction())
   wide = pattern.query(Span(a.fraction(), c.fraction()))
-  expect pattern.query(narrow)
-    == wide.filter_map(event => cycles.Event { ..event, part: try event.part.overlap(narrow) })
+  (early, late) = (Span(a.fraction(), b.fraction()), Span(b.fraction(), c.fraction()))
+  expect pattern.query(early) == cut_to(wide, early)
+
+  // Events that are cut at the front come to start together, so their order may change.
+  expect in_any_order(pattern.query(late)) == in_any_order(cut_to(wide, late))
 }
+
+fn cut_to(events: [Event<Int>], span: Span) -> List<Event<Int>> {
+  events.filter_map(event => Event { ..event, part: try event.part.overlap(span) })
+}
+
+fn in_any_order(events: [Event<Int>]) -> List<Text> { events.map(event => "{event}").sorted() }
 
 test "reversing twice restores the events" (seed: Int) {
   scale = each(Scale.all)
@@ -82,12 +90,11 @@ test "a shift of any size moves every event by exactly that much" (seed: Int) {
     Fraction(1, Int.min_value()),
   ] {
     expect boxed(pattern.late(shift)).early(shift).query(span) == pattern.query(span)
-    expect pattern.late(shift).query(moved(span, shift))
-      == pattern.query(span).map(event => cycles.Event {
-        ..event,
-        whole: moved(event.whole, shift),
-        part: moved(event.part, shift),
-      })
+    expect pattern.late(shift).query(moved(span, shift)) == pattern.query(span).map(event => Event {
+      ..event,
+      whole: moved(event.whole, shift),
+      part: moved(event.part, shift),
+    })
   }
 }
 
@@ -101,5 +108,18 @@ test "a mask and its opposite together give exactly the original events" (seed: 
   span = random_span(edit rng, scale)
   original = main.query(span)
   both = main.mask(second).query(span) + main.opposite_mask(second).query(span)
-  expect both.map(event => "{event}").sorted() == original.map(event => "{event}").sorted()
+  expect in_any_order(both) == in_any_order(original)
+}
+
+test "combining, masking and keeping never move, shorten or cut an event" (seed: Int) {
+  scale = each(Scale.all)
+  var rng = random.new(seed)
+  main = build(random_recipe(edit rng, scale))
+  second = build(random_second(edit rng, scale))
+  span = random_span(edit rng, scale)
+  original = main.query(span)
+  combined = main.combine(second, (own, _) => own, fallback: 0).query(span)
+  expect combined.all(event => original.has(event)) and original.all(event => combined.has(event))
+  expect main.mask(second).query(span).all(event => original.has(event))
+  expect main.keep(value => value == 1).query(span) == original.filter(event => event.value == 1)
 }

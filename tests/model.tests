@@ -75,6 +75,15 @@ fn play(recipe: Recipe, arc: Arc, path: List<Int>) -> List<Sound> {
       play(main, arc, path).filter(sound => not met_by(sound, second).is_empty())
     :opposite_masked(main, second) =>
       play(main, arc, path).filter(sound => met_by(sound, second).is_empty())
+    :combined(main, second, fallback) => play(main, arc, path).flat_map(sound => {
+      var met = met_by(sound, second).map(other => (other.value, other.path))
+      if met.is_empty() and fallback is some(value) { met.push((value, [])) }
+      met.map(((value, layer)) => Sound {
+        ..sound,
+        value: 3 * sound.value + value,
+        path: sound.path + layer,
+      })
+    })
     :varied(period, including, changed, usual) => arc.cycles().flat_map(n => {
       part = arc.within(Arc.cycle(n))
       if minus(n, ratio(including)).remainder(period) == 0 {

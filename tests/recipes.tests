@@ -20,6 +20,7 @@ pub type Recipe =
   | kept(Int, Recipe)  // Only the values that leave this remainder when they're halved.
   | masked(Recipe, Recipe)
   | opposite_masked(Recipe, Recipe)
+  | combined(Recipe, Recipe, Int?)    // The main pattern, the second and a fallback.
   | varied(Int, Int, Recipe, Recipe)  // The period, a cycle that's changed, changed and usual.
 
 // A small recipe has only small numbers. An extreme one also has empty lists, and numbers that are
@@ -78,7 +79,7 @@ pub fn random_recipe(edit rng: Rng, scale: Scale, depth: Int = 5) -> Recipe {
   }
 
   inner = random_recipe(edit rng, scale, depth - 1)
-  match rng.below(14) {
+  match rng.below(16) {
     0 => :stack(among_others(inner, edit rng, scale, depth))
     1 => :sequence(among_others(inner, edit rng, scale, depth))
     2 => :weighted(
@@ -95,6 +96,8 @@ pub fn random_recipe(edit rng: Rng, scale: Scale, depth: Int = 5) -> Recipe {
     10 => :kept(rng.below(2), inner)
     11 => :masked(inner, random_second(edit rng, scale, depth))
     12 => :opposite_masked(inner, random_second(edit rng, scale, depth))
+    13 => :combined(inner, random_second(edit rng, scale, depth), none)
+    14 => :combined(inner, random_second(edit rng, scale, depth), rng.below(3))
     else => {
       changed = if rng.chance(0.5) {
         Recipe.reversed(inner)
@@ -160,6 +163,8 @@ pub fn build(recipe: Recipe) -> Pattern<Int> {
     :kept(parity, inner) => build(inner).keep(value => value.floor_mod(2) == parity)
     :masked(main, second) => build(main).mask(build(second))
     :opposite_masked(main, second) => build(main).opposite_mask(build(second))
+    :combined(main, second, fallback) =>
+      build(main).combine(build(second), (a, b) => 3 * a + b, fallback)
     :varied(period, including, changed, usual) =>
       build(usual).every_nth(period, _ => build(changed), including)
   }

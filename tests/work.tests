@@ -20,6 +20,7 @@ type Wrapper =
   | kept
   | masked
   | opposite_masked
+  | combined
 
 // None of these leaves a gap, or plays the pattern at more than three times its speed.
 fn wrap(pattern: Pattern<Int>, wrapper: Wrapper) -> Pattern<Int> {
@@ -38,6 +39,7 @@ fn wrap(pattern: Pattern<Int>, wrapper: Wrapper) -> Pattern<Int> {
     :kept => pattern.keep(value => value > 0)
     :masked => pattern.mask(pattern)
     :opposite_masked => pattern.opposite_mask(pattern.opposite_mask(pattern))
+    :combined => pattern.combine(pattern, (a, b) => a + b)
   }
 }
 
@@ -78,6 +80,7 @@ test "a second pattern is only asked about one instant, however fast it runs and
   long = cycles.repeat(0).slow(vast).late(each(Fraction(0), Fraction(5, 11)))
   span = Span(vast.sub("1"), vast.add("1"))
   expect long.mask(second).query(span) == long.query(span)
+  expect long.combine(second, (own, _) => own).query(span) == long.query(span)
   expect long.opposite_mask(second).query(span).is_empty()
 }
 
@@ -85,6 +88,16 @@ test "a pattern that has only silence to meet is skipped" {
   dense = cycles.steps([1, 2]).fast(vast)
   hush = wrap(cycles.silence<Int>(), each(Wrapper.all))
   expect dense.mask(hush).query(Span.cycle(0)).is_empty()
+  expect dense.combine(hush, (a, b) => a + b).query(Span.cycle(0)).is_empty()
+}
+
+test "a part of a main pattern is skipped if none of its meetings has a value left" {
+  main = cycles.stack([cycles.steps([1, 2]).fast(vast), cycles.repeat(100)])
+  twice = main
+    .combine(cycles.steps([10, 20]), (a, b) => a + b)
+    .mask(main)
+    .combine(cycles.repeat(5), (a, b) => a + b, fallback: 0)
+  expect twice.keep(value => value > 100).query(Span.cycle(0)).map(event => event.value) == [115]
 }
 
 const period = 1_000_000_000_000
