@@ -44,9 +44,35 @@ fn deep_nesting() {
   ensure(values == List.filled_by(10_000, layer => layer + 1), "deep nesting")
 }
 
+// The last table has a quarter of a million values.
+fn thrice_combined() {
+  var tune = cycles.steps(List.filled_by(64, note => "{note}"))
+  changes = cycles.steps(List.filled_by(16, step => step))
+  for _ in 0..3 {
+    tune = tune.combine(changes, (note, step) => "{note}+{step}")
+  }
+
+  values = tune.query(Span.cycle(0)).map(event => event.value)
+  ensure(values == List.filled_by(64, n => "{n}+{n / 4}+{n / 4}+{n / 4}"), "three combinations")
+}
+
+// This would take hours if each meeting looked at every step of the second.
+fn long_second() {
+  size = 200_000
+  second = cycles.steps(List.filled_by(size, step => step)).reversed()
+  pulse = cycles.repeat(()).fast(Fraction(size))
+  values = pulse.combine(second, (_, step) => step).query(Span.cycle(0)).map(event => event.value)
+  ensure(values == List.filled_by(size, step => size - 1 - step), "a long second pattern")
+
+  gate = second.keep(step => step % 4 == 0)
+  ensure(pulse.mask(gate).query(Span.cycle(0)).size == size / 4, "a long mask")
+}
+
 fn main() {
   long_query()
   hour_of_frames()
   long_sequence()
   deep_nesting()
+  thrice_combined()
+  long_second()
 }

@@ -31,6 +31,9 @@ fn count_events<T: Owned + Copy>(value: T) -> Int {
     .late("1/8")
     .every_nth(3, usual => usual.reversed())
     .map(same => same)
+    .combine(pair, (own, _) => own, fallback: value)
+    .mask(pair)
+    .opposite_mask(pair.keep(_ => false))
     .beginnings(Span(Fraction(0), Fraction(1)))
     .size
 }
