@@ -1,4 +1,5 @@
-// Draws four bars of a groove, and then follows a lamp through frames that don't line up with it.
+// Draws four bars of a groove, follows a lamp through frames that don't line up with it, and puts
+// accents over a melody.
 
 import cycles { Fraction, Pattern, Span }
 
@@ -51,9 +52,21 @@ fn follow_lamp() {
   }
 }
 
+// Five accents go over three notes, so the two only line up again after five bars.
+fn accented_melody() -> Text {
+  melody = cycles.steps<Text>(["c", "e", "g"])
+  accents = cycles.steps([true, false, true, false, false]).slow("5/3")
+  tune = melody.combine(accents, (note, is_loud) => if is_loud { note.upper_ascii() } else { note })
+  List
+    .filled_by(5, bar => tune.query(Span.cycle(bar)).map(event => event.value).join(" "))
+    .join(" | ")
+}
+
 fn main() {
   pattern = groove()
   for drum in Drum.all { Console.print(lane(pattern, drum)) }
   Console.print("")
   follow_lamp()
+  Console.print("")
+  Console.print(accented_melody())
 }

@@ -8,3 +8,7 @@ test "the third bar is reversed, and the lamp's colors span frames" {
   expect lines[3] == "kick  |x---    x-x-    |x---    x-x-    |    x-x-    x---|x---    x-x-    |"
   expect lines[6] == "frame 1: stays red for 1/4..1/3 of 0..1/3"
 }
+
+test "five accents drift across a three-note melody" {
+  expect accented_melody() == "C e G | c e G | c E g | c E g | C e g"
+}
