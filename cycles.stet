@@ -2,7 +2,7 @@
 
 pub module
 
-part src/meaning, src/meeting, src/query, src/query_proofs, src/shape
+part src/meaning, src/meeting, src/meeting_proofs, src/query, src/query_proofs, src/shape
 
 import ./src/fraction
 import ./src/grid { Cycles, Grid }
@@ -229,7 +229,7 @@ fn Pattern.retimed(self, grid: Grid) -> Pattern<T> {
 fn Pattern.on_grid(self, grid: Grid) -> Pattern<T> {
   proved require @node is not :retimed(..)
 
-  if grid.is_unit() { self } else { from_node(:retimed(grid, self)) }
+  if grid.is_unit() { self } else { from_node(:retimed(copy grid, self)) }
 }
 
 // Plays each cycle backward. The cycles themselves stay in order.
@@ -307,10 +307,10 @@ pub fn Pattern.map<T: Owned + Copy, U: Owned + Copy, E>(
     :varied(Variation { start, period, changed, usual }) =>
       :varied(Variation { start, period, changed: changed.map(change), usual: usual.map(change) })
     :masked(Mask { main, second, is_opposite }) =>
-      :masked(Mask { main: main.map(change), second, is_opposite })
+      :masked(Mask { main: main.map(change), second: copy second, is_opposite })
     :combined(Combination { main, second, rows, columns, cells }) => {
       mapped = cells.map(cell => cell.map(value => change(value)))
-      :combined(Combination { main, second, rows, columns, cells: mapped })
+      :combined(Combination { main: copy main, second: copy second, rows, columns, cells: mapped })
     }
   }
 
@@ -330,7 +330,10 @@ pub fn Pattern.keep<T: Owned + Copy, E>(self, passes: fn(T) -> Bool fails E) -> 
     }
     :divided(slots) => {
       var kept = List<Slot<T>>(), voices_before = Integer(0)
-      for Slot { start, share, item, .. } in slots {
+      for at, Slot { start, share, item, .. } in slots {
+        invariant kept.size == at and are_end_to_end(kept) and end_of(kept) == end_of(slots[..at])
+        invariant voices_before.value() == slot_voices(kept)
+
         slot = Slot { start, share, item: item.keep(passes), voices_before }
         voices_before = voices_before.add(slot.item.voices)
         kept.push(slot)
@@ -403,9 +406,21 @@ fn Combination.into_pattern(take self) -> Pattern<T> {
 // Keeps the events that meet anything in `second`. An event meets whatever is visible there at the
 // instant when its own full extent starts.
 pub fn Pattern.mask<T: Owned + Copy, U: Owned + Copy>(self, second: Pattern<U>) -> Pattern<T> {
+  claim if second.rhythm() returns gate {
+    every sound: Sound<T> {
+      result.plays(sound) == if gate.is_heard_at(sound.whole.start) { @plays(sound) } else { 0 }
+    }
+  }
+
+  gate = second.rhythm()
+
   // Nothing is left, so a query can skip it all.
-  if second.voices == Integer(0) { return silence() }
-  from_node(:masked(Mask { main: self, second: second.rhythm(), is_opposite: false }))
+  if gate.voices == Integer(0) {
+    proof no_voice_is_never_heard(gate)
+    return silence()
+  }
+
+  from_node(:masked(Mask { main: self, second: gate, is_opposite: false }))
 }
 
 // Keeps just the events that `mask` drops.
@@ -413,6 +428,12 @@ pub fn Pattern.opposite_mask<T: Owned + Copy, U: Owned + Copy>(
   self,
   second: Pattern<U>,
 ) -> Pattern<T> {
+  claim if second.rhythm() returns gate {
+    every sound: Sound<T> {
+      result.plays(sound) == if gate.is_heard_at(sound.whole.start) { 0 } else { @plays(sound) }
+    }
+  }
+
   from_node(:masked(Mask { main: self, second: second.rhythm(), is_opposite: true }))
 }
 

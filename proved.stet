@@ -21,9 +21,12 @@ pub proof fn adjoining_spans_have_the_beginnings_of_their_union(
   union: Span,
 ) {
   require first.end == second.start, union.start == first.start, union.end == second.end
-  claim every sound: Sound<Int> {
-    times_listed(pattern.beginnings(first), sound) + times_listed(pattern.beginnings(second), sound)
-      == times_listed(pattern.beginnings(union), sound)
+  claim if pattern.beginnings(first) returns early
+      and pattern.beginnings(second) returns late
+      and pattern.beginnings(union) returns both {
+    every sound: Sound<Int> {
+      times_listed(early, sound) + times_listed(late, sound) == times_listed(both, sound)
+    }
   }
 
   first.end.equals_by_value(second.start)
@@ -43,14 +46,16 @@ spec fn show_the_same(a: [Event<Int>], b: [Event<Int>]) -> Bool {
 
 // A stack of one comes between the two reversals, so that a query has to work through both.
 pub proof fn mirroring_twice_restores(pattern: Pattern<Int>, span: Span) {
-  claim show_the_same(
-    cycles.stack([pattern.reversed()]).reversed().query(span),
-    pattern.query(span),
-  )
+  claim if cycles.stack([pattern.reversed()]) returns boxed
+      and boxed.reversed().query(span) returns restored
+      and pattern.query(span) returns original {
+    show_the_same(restored, original)
+  }
 
-  boxed = cycles.stack([pattern.reversed()])
-  prove every sound: Sound<Int> { boxed.reversed().plays(sound) == pattern.plays(sound) } by {
-    cycles.mirroring_undoes_itself(sound)
+  if cycles.stack([pattern.reversed()]) returns boxed {
+    prove every sound: Sound<Int> { boxed.reversed().plays(sound) == pattern.plays(sound) } by {
+      cycles.mirroring_undoes_itself(sound)
+    }
   }
 }
 

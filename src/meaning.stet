@@ -57,13 +57,17 @@ spec fn Variation.plays(self, sound: Sound<T>) -> Int {
 }
 
 // Whether the pattern shows this value, begun or continued, at the instant when `time` starts.
+// `extent_is_possible` proves that the list leaves out no event.
 spec fn Pattern.plays_at(self, time: Rational, value: T) -> Bool {
-  any extent: Interval {
-    @plays(Sound { value, whole: extent, instant: timeline.just_after(time) }) > 0
-  }
+  opaque
+
+  instant = timeline.just_after(time)
+  any extent in @possible_extents(instant) { @plays(Sound { value, whole: extent, instant }) > 0 }
 }
 
 spec fn Pattern.is_heard_at(self, time: Rational) -> Bool {
+  opaque
+
   any value: T { @plays_at(time, value) }
 }
 
@@ -74,7 +78,7 @@ spec fn Mask.plays(self, sound: Sound<T>) -> Int {
 }
 
 // Whether an event that starts at `start` meets this column.
-spec fn Combination.meets(self, start: Rational, column: Int) -> Bool {
+spec fn Combination.meets(self, start: Rational, column: Size) -> Bool {
   if @second.is_heard_at(start) { @second.plays_at(start, column) } else { column == @columns - 1 }
 }
 
@@ -84,16 +88,31 @@ spec fn Combination.holds(self, cell: Int, value: T) -> Bool {
 
 // How many of the meetings of an event in this row give this value.
 spec fn Combination.gives(self, row: Int, start: Rational, value: T) -> Int {
-  range_list(0, @columns)
-    .count(column => @meets(start, column) and @holds(row * @columns + column, value))
+  @columns_give(@columns, row, start, value)
 }
 
-spec fn Combination.plays(self, sound: Sound<T>) -> Int {
-  range_list(0, @rows)
-    .sum(row => @main.plays(sound.with_number(row)) * @gives(row, sound.whole.start, sound.value))
+spec fn Combination.columns_give(self, count: Size, row: Int, start: Rational, value: T) -> Int {
+  opaque
+
+  if count == 0 { return 0 }
+  column = count - 1
+  @columns_give(column, row, start, value)
+    + Int(@meets(start, column) and @holds(row * @columns + column, value))
 }
 
-spec fn Sound.with_number(self, number: Int) -> Sound<Int> {
+// Each event of the main pattern is played once for each of its meetings.
+spec fn Combination.plays(self, sound: Sound<T>) -> Int { @rows_play(@rows, sound) }
+
+spec fn Combination.rows_play(self, count: Size, sound: Sound<T>) -> Int {
+  opaque
+
+  if count == 0 { return 0 }
+  row = count - 1
+  @rows_play(row, sound)
+    + @main.plays(sound.with_number(row)) * @gives(row, sound.whole.start, sound.value)
+}
+
+spec fn Sound.with_number(self, number: Size) -> Sound<Int> {
   Sound { value: number, whole: @whole, instant: @instant }
 }
 

@@ -5,20 +5,38 @@ part of cycles
 // The values that the pattern shows at the instant when `time` starts, in the order of their
 // layers.
 fn values_at(pattern: Pattern<Int>, time: Fraction) -> Set<Int> {
+  claim every value: Int { result.has(value) == pattern.plays_at(time.value(), value) }
+  claim result.is_empty() != pattern.is_heard_at(time.value())
+
   span = Span(time, time.add(Fraction(1)))
   var search = Search<Int> { pattern: proof_only(pattern), span, reach: :first_instant }
   search.collect(pattern, Integer(0), Grid.unit(), span)
+  spec instant = timeline.just_after(time.value())
+  prove span.holds(instant) by { rational.adding_increases(time.value(), whole(1)) }
+  prove every sound: Sound<Int> {
+    if sound.instant == instant { pieces_shown(search.found, sound) == pattern.plays(sound) }
+  } by {
+    timeline.unchanged_moves_nothing(sound.whole, sound.instant)
+    prove search.count(sound) == pattern.plays(sound)
+  }
 
   var values = Set<Int>()
-  for piece in search.found {
+  for done, piece in search.found {
+    invariant every value: Int {
+      values.has(value) == shows_value(search.found[..done], time, value)
+    }
+
     if piece.event.part.has(time) { values.add(piece.event.value) }
   }
 
+  proof shown_values_are_played(search.found, pattern, time, values)
   values
 }
 
 // Cuts a window short at the end of the cycle or the slot that it starts in.
 fn Pattern.first_step(self, grid: Grid, window: Span) -> Span {
+  claim is_start_of(result, window)
+
   if @node is :stacked(_) | :retimed(..) | :masked(_) | :combined(_) { return window }
 
   cycle = grid.cycle_at(window.start)
@@ -29,23 +47,39 @@ fn Pattern.first_step(self, grid: Grid, window: Span) -> Span {
 
 fn cut_short(window: Span, limit: Fraction) -> Span {
   require window.start.is_before(limit)
+  claim is_start_of(result, window)
 
   if limit.is_before(window.end) { Span(window.start, limit) } else { window }
 }
 
 fn Search.collect_masked(edit self, mask: Mask<T>, voice: Integer, grid: Grid, window: Span) {
+  proved require window.is_inside(@span)
+  proved require @numbers(voice, (at, value) => mask.main.has_voice(at, value))
+  claim @has_added(old self, grid, window, sound => mask.plays(sound))
+
   var main = Search<T> { pattern: @pattern, span: @span, reach: @reach }
   main.collect(mask.main, voice, grid, window)
 
   // The second is only asked once about an event that comes in many pieces.
   var verdicts = Map<Fraction, Bool>()
-  for piece in main.found {
+  for done, piece in main.found {
+    invariant every time, verdict in verdicts { verdict == mask.keeps(time.value()) }
+    invariant @carries_on(old self) and every sound: Sound<T> {
+      is_kept = mask.keeps(grid.value().positions(sound.whole).start)
+      @count(sound)
+        == (old self).count(sound)
+          + if is_kept { pieces_shown(main.found[..done], sound) } else { 0 }
+    }
+
+    proof one_more_piece(main.found, done)
     start = grid.positions(piece.event.whole).start
     if verdicts.get_or_insert_by(start, () => mask.lets_through(start)) { @add(piece) }
   }
 }
 
 fn Mask.lets_through(self, start: Fraction) -> Bool {
+  claim result == @keeps(start.value())
+
   values_at(@second, start).is_empty() == @is_opposite
 }
 
@@ -56,12 +90,44 @@ fn Search.collect_combined(
   grid: Grid,
   window: Span,
 ) {
+  proved require window.is_inside(@span)
+  proved require @numbers(voice, (at, value) => combination.holds(at, value))
+  claim @has_added(old self, grid, window, sound => combination.plays(sound))
+
   var main = Search<Int> { pattern: proof_only(combination.main), span: @span, reach: @reach }
   main.collect(combination.main, Integer(0), grid, window)
 
   // The pieces are joined first, so that the second is only asked once about each event.
   events = main.into_events()
-  for event in events { @add_meetings(combination, voice, grid, event) }
+  proof no_events_give_nothing(combination, events, grid.value())
+  for done, event in events {
+    invariant @carries_on(old self) and every sound: Sound<T> {
+      @count(sound)
+        == (old self).count(sound) + combination.given_by(events[..done], grid.value(), sound)
+    }
+
+    @add_meetings(combination, voice, grid, event)
+    proof one_more_main_event(combination, events, done, grid.value())
+  }
+
+  prove every sound: Sound<T> {
+    if @answers_for(sound.instant) {
+      combination.given_by(events, grid.value(), sound)
+        == if window.holds(sound.instant) {
+          combination.plays(located(sound, grid.value()))
+        } else {
+          0
+        }
+    }
+  } by {
+    main_events_give_what_is_played(
+      combination,
+      events,
+      grid.value(),
+      window.holds(sound.instant),
+      sound,
+    )
+  }
 }
 
 fn Search.add_meetings(
@@ -71,23 +137,53 @@ fn Search.add_meetings(
   grid: Grid,
   event: Event<Int>,
 ) {
+  require 0 <= event.value < combination.rows
+  proved require event.is_visible_in(@span)
+  proved require @numbers(voice, (at, value) => combination.holds(at, value))
+  claim @carries_on(old self)
+  claim every sound: Sound<T> {
+    @count(sound) == (old self).count(sound) + combination.given_by_one(event, grid.value(), sound)
+  }
+
   Event { value: row, whole, part } = event
-  columns = combination.columns_met(grid.positions(whole).start)
-  for column in columns {
+  start = grid.positions(whole).start
+  columns = combination.columns_met(start)
+  for done, column in columns {
+    invariant every earlier in columns[..done] { 0 <= earlier < combination.columns }
+    invariant @carries_on(old self) and every sound: Sound<T> {
+      @count(sound)
+        == (old self).count(sound)
+          + if event.has_timing_of(sound) {
+            combination.held_in(row, columns[..done], sound.value)
+          } else {
+            0
+          }
+    }
+
+    proof one_more_column(combination, row, columns, done)
     cell = combination.cell_at(row, column)
     if combination.cells[cell] is some(value) {
-      @add(Piece { voice: voice.add(Integer(cell)), event: Event { value, whole, part } })
+      piece = Piece { voice: voice.add(Integer(cell)), event: Event { value, whole, part } }
+
+      // The proof needs this step if T is ().
+      spec only = Voice { number: piece.voice.value(), value: piece.event.value }
+      prove @pattern.has_voice(only.number, only.value)
+      @add(piece)
     }
   }
+
+  proof met_columns_give_all(combination, row, start.value(), columns)
 }
 
 fn Combination.columns_met(self, start: Fraction) -> List<Int> {
+  claim @meets_just(start.value(), result)
+
   met = values_at(@second, start)
   if met.is_empty() { [@columns - 1] } else { met.keys() }
 }
 
 fn Combination.cell_at(self, row: Int, column: Int) -> Int {
-  require 0 <= row < @rows, 0 <= column < @columns
+  require 0 <= column < @columns
 
   row * @columns + column
 }

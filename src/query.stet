@@ -217,14 +217,16 @@ fn Search.collect_rounds(
   rounds = grid.nest(Grid(Fraction(start), Fraction(period)))
   for round in rounds.cycles(window) {
     invariant @carries_on(old self) and every sound: Sound<T> {
-      @count(sound)
-        == (old self).count(sound)
-          + if window.holds(sound.instant)
-              and rounds.value().locate(sound.instant).cycle() < _rest.first() {
-                variation.plays(located(sound, grid.value()))
-              } else {
-                0
-              }
+      if (old self).answers_for(sound.instant) {
+        @count(sound)
+          == (old self).count(sound)
+            + if window.holds(sound.instant)
+                and rounds.value().locate(sound.instant).cycle() < _rest.first() {
+                  variation.plays(located(sound, grid.value()))
+                } else {
+                  0
+                }
+      }
     }
 
     proof round_has_two_parts(variation, grid.value(), round.top())

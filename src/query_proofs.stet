@@ -7,7 +7,12 @@ spec fn Piece.is_from(self, pattern: Pattern<T>, span: Span) -> Bool {
 }
 
 spec fn Search.carries_on(self, earlier: Search<T>) -> Bool {
-  @span == earlier.span and identical(@pattern, earlier.pattern)
+  @span == earlier.span and @reach == earlier.reach and identical(@pattern, earlier.pattern)
+}
+
+// Whether the search has to be right about this instant.
+spec fn Search.answers_for(self, instant: Instant) -> Bool {
+  @reach == :whole_span or instant == timeline.just_after(@span.start.value())
 }
 
 // The numbers of voices can outgrow an `every` over Int, but not one over this.
@@ -44,9 +49,11 @@ spec fn Search.has_added(
   plays: fn(Sound<T>) -> Int,
 ) -> Bool {
   @carries_on(earlier) and every sound: Sound<T> {
-    @count(sound)
-      == earlier.count(sound)
-        + if window.holds(sound.instant) { plays(located(sound, grid.value())) } else { 0 }
+    if earlier.answers_for(sound.instant) {
+      @count(sound)
+        == earlier.count(sound)
+          + if window.holds(sound.instant) { plays(located(sound, grid.value())) } else { 0 }
+    }
   }
 }
 
@@ -98,6 +105,9 @@ proof fn no_voice_is_silence<T: Owned + Copy>(pattern: Pattern<T>, sound: Sound<
     no_voice_is_silence(variation.changed, sound)
     no_voice_is_silence(variation.usual, sound)
   }
+
+  if pattern.node is :masked(mask) { no_voice_is_silence(mask.main, sound) }
+  if pattern.node is :combined(combination) { no_cell_is_silence(combination, sound) }
 }
 
 proof fn nesting_locates_twice<T: Owned + Copy>(outer: Timing, inner: Timing) {

@@ -124,6 +124,8 @@ proof fn a_voice_has_one_value<T: Owned + Copy>(pattern: Pattern<T>, voice: Int,
     a_voice_has_one_value(variation.changed, voice, a, b)
     a_voice_has_one_value(variation.usual, voice - variation.changed.voices.value(), a, b)
   }
+
+  if pattern.node is :masked(mask) { a_voice_has_one_value(mask.main, voice, a, b) }
 }
 
 proof fn voices_follow_on<P: Exact>(parts: [P], voices: fn(P) -> Int) {
