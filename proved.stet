@@ -34,6 +34,51 @@ pub proof fn adjoining_spans_have_the_beginnings_of_their_union(
   union.end.equals_by_value(second.end)
 }
 
+pub proof fn two_spans_agree_where_they_overlap(
+  pattern: Pattern<Int>,
+  a: Span,
+  b: Span,
+  sound: Sound<Int>,
+) {
+  require a.holds(sound.instant), b.holds(sound.instant)
+  claim if pattern.query(a) returns in_a and pattern.query(b) returns in_b {
+    times_shown(in_a, sound) == times_shown(in_b, sound)
+  }
+}
+
+pub proof fn a_mask_and_its_opposite_give_the_original(
+  pattern: Pattern<Int>,
+  second: Pattern<Int>,
+  span: Span,
+  sound: Sound<Int>,
+) {
+  claim if pattern.mask(second) returns masked
+      and masked.query(span) returns kept
+      and pattern.opposite_mask(second) returns opposite
+      and opposite.query(span) returns others
+      and pattern.query(span) returns original {
+    times_shown(kept, sound) + times_shown(others, sound) == times_shown(original, sound)
+  }
+}
+
+// An event that's kept at one instant is kept at every other, with its value and its full extent.
+pub proof fn masking_cuts_no_event(
+  pattern: Pattern<Int>,
+  second: Pattern<Int>,
+  sound: Sound<Int>,
+  instant: Instant,
+) {
+  spec elsewhere = Sound { ..sound, instant }
+
+  claim if pattern.mask(second) returns masked and masked.plays(sound) > 0 {
+    masked.plays(elsewhere) == pattern.plays(elsewhere)
+  }
+
+  claim if pattern.opposite_mask(second) returns opposite and opposite.plays(sound) > 0 {
+    opposite.plays(elsewhere) == pattern.plays(elsewhere)
+  }
+}
+
 pub proof fn reversing_twice_restores(pattern: Pattern<Int>, span: Span) {
   claim identical(pattern.reversed().reversed(), pattern)
   claim pattern.reversed().reversed().query(span) == pattern.query(span)
@@ -166,4 +211,8 @@ pub fn vary(
 
 pub fn look_up(pattern: Pattern<Int>, table: Map<Int, Int>) -> Pattern<Int> {
   pattern.map(value => table.get(value) else value)
+}
+
+pub fn accent(pattern: Pattern<Int>, second: Pattern<Int>, fallback: Int?) -> Pattern<Int> {
+  pattern.combine(second, (a, b) => max(a, b), fallback).keep(value => value > 0)
 }
