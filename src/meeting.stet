@@ -2,8 +2,7 @@
 
 part of cycles
 
-// The values that the pattern shows at the instant when `time` starts, in the order of their
-// layers.
+// The values that the pattern shows at the instant when `time` starts, in order of layer.
 fn values_at(pattern: Pattern<Int>, time: Fraction) -> Set<Int> {
   claim every value: Int { result.has(value) == pattern.plays_at(time.value(), value) }
   claim result.is_empty() != pattern.is_heard_at(time.value())

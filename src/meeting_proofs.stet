@@ -381,4 +381,22 @@ proof fn main_events_give_what_is_played<T: Owned + Copy>(
 
   unfold combination.given_by(events, timing, sound)
   plays_row_by_row(combination, combination.rows, located(sound, timing))
+
+  // A user's proof needs these steps if T holds a function.
+  if is_visible {
+    own = located(sound, timing)
+    prove every row in 0..combination.rows {
+      times_shown(events, sound.with_number(row)) == combination.main.plays(own.with_number(row))
+    } by {
+      prove identical(own.with_number(row), located(sound.with_number(row), timing))
+    }
+
+    sum_same(
+      range_list(0, combination.rows),
+      row => times_shown(events, sound.with_number(row))
+        * combination.gives(row, timing.positions(sound.whole).start, sound.value),
+      row => combination.main.plays(own.with_number(row))
+        * combination.gives(row, own.whole.start, own.value),
+    )
+  }
 }
