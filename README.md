@@ -26,7 +26,7 @@ tom begins: 9/4..5/2 of 9/4..5/2
 kick begins: 5/2..11/4 of 5/2..3
 ```
 A query from 11/4 would show that kick as continuing. demo/main.stet is a longer example, which
-draws four bars of drums and follows a lamp from frame to frame.
+draws four bars of drums, follows a lamp from frame to frame, and puts accents over a melody.
 
 ## Time
 Time is counted in cycles, and goes on in both directions. How long a cycle lasts is up to you.
@@ -56,6 +56,10 @@ A `Pattern<T>` holds any value that can be copied and doesn't borrow, so use `Te
 | `p.reversed()` | Each cycle of p backward |
 | `p.every_nth(3, change)` | `change(p)` in cycles 2, 5, 8 and so on. With `including: 0`, in 0, 3, 6 |
 | `p.map(change)` | p with other values |
+| `p.keep(passes)` | The events of p whose values pass a test. The others become rests |
+| `p.combine(second, join)` | `join(a, b)` in p's timing, for each b that an event a meets in `second` |
+| `p.mask(second)` | The events of p that meet anything in `second`, once each |
+| `p.opposite_mask(second)` | The events of p that meet nothing in `second` |
 
 `p.query(span)` returns the events in order of time. Each has its `value`, its full extent as
 `whole`, and the visible `part`. A player asks about one span after another, and starts the events
@@ -76,6 +80,48 @@ Patterns can nest some tens of thousands deep before the stack runs out.
 `every_nth` in a chain, or each `sequence([p, p])`. Twenty in a row take about 700 MB. Map first
 where you can. That doesn't help a chain of variations that each call `map`.
 
+## One pattern shaping another
+This puts five accents over a three-note melody. The two line up again after five cycles.
+
+```stet
+import local/cycles { Span }
+
+fn main() {
+  melody = cycles.steps<Text>(["c", "e", "g"])
+  accents = cycles.steps([100, 60, 90, 60, 60]).slow("5/3")
+  tune = melody.combine(accents, (note, volume) => "{note}:{volume}")
+
+  Console.print(tune.query(Span("0", "2")).map(event => event.value).join(" "))
+}
+```
+```
+c:100 e:60 g:90 c:60 e:60 g:100
+```
+The main pattern gives the timing. Each of its events **meets** whatever the second plays at the
+instant when that event's full extent starts, even if that's outside your span. The second may hold
+any type, and a later change in it never cuts the event.
+
+- A continuation is met, but a long event that's hidden outside its slot isn't. At a boundary, the
+  event that starts is met, and not the one that ends.
+- Combining with a chord gives several events, equal ones included. Those that start together are
+  ordered by the main pattern's layers, and then by the second's.
+- `combine` drops an event that meets nothing, unless you give a value to stand in for the second's,
+  as in `melody.combine(accents, join, fallback: 60)`.
+- `join` and `passes` may use local variables, and may fail. They're called while the pattern is
+  built, even for values that never meet, and not at a query.
+
+**What it costs.** `combine` calls `join` for every pair of a main value and a second value, and
+stores the results. Equal values count separately, and a fallback is one more. So sizes multiply:
+64 notes, combined in turn with three patterns of 16 values, make 262,144 values. For short texts
+that takes 0.02 s and 13 MB, and a fourth such pattern makes it 0.2 s and over 200 MB.
+
+`keep` copies its pattern as `map` does, `combine` copies both of its patterns, and a mask copies only
+the second. So what's said above about long chains of variations goes for those too.
+
+A query asks the second pattern about one instant for each main event that touches the span, even one
+that's then dropped. The second's speed and the time since the event started don't add any steps.
+A million main events take about five seconds.
+
 ## What's proved
 The proofs are for patterns of Int, at times of any size, and for calls that return. They take the
 claims of std and big as given. src/meaning.stet defines what a pattern plays, one instant at a
@@ -91,7 +137,9 @@ succeed. slow/release_with_claim.sh tries `()`, a stored function and a pattern.
 - An event's visible part is never empty, and lies inside both its full extent and your span.
 - Two adjoining spans have exactly the beginnings of their union: none is lost, and none is doubled.
   This counts beginnings by value and full extent, and says nothing of their order.
-- Each part of a pattern is asked only about time inside your span.
+- Two spans that overlap show the same events, with the same values, wherever they overlap.
+- Each part of a pattern is asked only about time inside your span, apart from the second pattern of
+  a combination or a mask.
 
 **Patterns**
 - `repeat`, `silence` and `stack` play what the table above says. The slots of `sequence` and
@@ -103,6 +151,8 @@ succeed. slow/release_with_claim.sh tries `()`, a stored function and a pattern.
 - `reversed` moves each time t of cycle n to 2n + 1 - t. Reversing twice gives back the same
   pattern. With a stack in between, so that both reversals are worked through, it shows the same
   events at each instant.
+- At each instant, a mask and its opposite together show exactly the original events. An event that
+  either of them keeps has its own value and full extent, and is visible whenever it was before.
 
 **Fractions**
 - Adding, subtracting, multiplying, dividing, rounding down and `is_before` are exact.
@@ -117,11 +167,15 @@ ends of an Int and beyond.
   one piece, except that it's cut wherever an `every_nth` switches versions. The proofs would allow
   any order, and an event that's cut anywhere.
 - `steps`, `alternate` and `map` build the right pattern. Whatever they build is queried as above.
+- `keep` and `combine` build the right pattern, and so never move, shorten or cut an event. A mask's
+  copy of its second pattern has the right timing. What's proved is that a query finds just the
+  meetings in what they built.
 - Without `including`, `every_nth` changes the last cycle of each period.
 - Fractions are read, printed and converted correctly, and `Span.cycle` and `duration` are right.
 - Calls return, and don't panic on good arguments.
 - A query is quick, because it skips the time and the events outside its span, and any part that
-  holds no value. Rule 6 of NOTES.md says exactly what it works through. No bound on that is proved.
+  holds no value, and asks a second pattern only about starting instants. Rule 6 of NOTES.md says
+  exactly what it works through. No bound on that is proved.
 
 ### Checked at run time
 A call panics if you give it a speed or a weight that isn't above zero, a period below one, a zero
