@@ -98,6 +98,19 @@ fn Search.collect_combined(
 
   // The pieces are joined first, so that the second is only asked once about each event.
   events = main.into_events()
+
+  // They're just what the main pattern plays.
+  prove every sound: Sound<Int> {
+    if @answers_for(sound.instant) {
+      times_shown(events, sound)
+        == if window.holds(sound.instant) {
+          combination.main.plays(located(sound, grid.value()))
+        } else {
+          0
+        }
+    }
+  }
+
   proof no_events_give_nothing(combination, events, grid.value())
   for done, event in events {
     invariant @carries_on(old self) and every sound: Sound<T> {

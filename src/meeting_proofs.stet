@@ -37,8 +37,6 @@ proof fn extent_is_possible(pattern: Pattern<Int>, sound: Sound<Int>) {
   claim pattern.plays(sound) == 0 or pattern.possible_extents(sound.instant).has(sound.whole)
 
   cycle = sound.instant.cycle()
-  unfold pattern.plays(sound)
-  unfold pattern.possible_extents(sound.instant)
   if pattern.possible_extents(sound.instant).has(sound.whole) { return }
 
   if pattern.node is :stacked(layers) {
@@ -94,7 +92,6 @@ proof fn extent_moves(pattern: Pattern<Int>, timing: Timing, sound: Sound<Int>) 
     pattern.extents_on(timing, sound.instant).has(sound.whole)
   }
 
-  unfold pattern.extents_on(timing, sound.instant)
   timing.intervals_round_trip(sound.whole)
 }
 
@@ -135,34 +132,15 @@ proof fn shown_values_are_played(
     if piece.event.part.includes(time) { pattern.plays_at(time.value(), piece.event.value) }
   } by {
     sound = Sound { value: piece.event.value, whole: piece.event.whole.value(), instant }
-    prove piece.event.shows(sound)
     shown_by_a_piece(pieces, sound)
-    prove pattern.plays(sound) > 0
     extent_is_possible(pattern, sound)
-    unfold pattern.plays_at(time.value(), piece.event.value)
   }
 
-  prove every sound: Sound<Int> {
-    if sound.instant == instant and pattern.plays(sound) > 0 {
-      shows_value(pieces, time, sound.value)
-    }
-  } by {
-    shown_by_a_piece(pieces, sound)
-  }
-
-  prove every value: Int { values.has(value) == pattern.plays_at(time.value(), value) } by {
-    unfold pattern.plays_at(time.value(), value)
-  }
-
-  unfold pattern.is_heard_at(time.value())
   if not values.is_empty() { prove values.has(values.key_at(0)) }
 }
 
 proof fn shown_by_a_piece(pieces: [Piece<Int>], sound: Sound<Int>) {
   claim (pieces_shown(pieces, sound) > 0) == any piece in pieces { piece.event.shows(sound) }
-
-  unfold pieces_shown(pieces, sound)
-  count_range(pieces, piece => piece.event.shows(sound))
 }
 
 proof fn no_voice_is_never_heard(pattern: Pattern<Int>) {
@@ -185,7 +163,6 @@ proof fn plays_row_by_row<T: Owned + Copy>(
       * combination.gives(row, sound.whole.start, sound.value)
   )
 
-  unfold combination.rows_play(count, sound)
   if count > 0 { plays_row_by_row(combination, count - 1, sound) }
 }
 
@@ -202,7 +179,6 @@ proof fn gives_column_by_column<T: Owned + Copy>(
       and combination.holds(row * combination.columns + column, value)
   )
 
-  unfold combination.columns_give(count, row, start, value)
   if count > 0 {
     gives_column_by_column(combination, count - 1, row, start, value)
   }
@@ -258,7 +234,6 @@ proof fn met_columns_give_all<T: Owned + Copy>(
   claim every value: T {
     combination.held_in(row, met, value) == combination.gives(row, start, value)
   } by {
-    unfold combination.held_in(row, met, value)
     gives_column_by_column(combination, combination.columns, row, start, value)
     count_in_order(
       met,
@@ -276,7 +251,6 @@ proof fn count_in_order(numbers: [Int], limit: Int, passes: fn(Int) -> Bool) {
   if numbers.last() is some(last) {
     earlier = numbers[..numbers.size - 1]
     count_in_order(earlier, limit, passes)
-    prove not earlier.has(last)
     count_differs_at(
       range_list(0, limit),
       last,
@@ -330,7 +304,6 @@ proof fn one_more_main_event<T: Owned + Copy>(
       == combination.given_by(events[..at], timing, sound)
         + combination.given_by_one(events[at], timing, sound)
   } by {
-    prove events[..at + 1] == events[..at] + [events[at]]
     only_its_row_grows(combination, events[..at], events[at], timing, sound)
   }
 }
@@ -347,8 +320,6 @@ proof fn only_its_row_grows<T: Owned + Copy>(
     == combination.given_by(earlier, timing, sound) + combination.given_by_one(event, timing, sound)
 
   start = timing.positions(sound.whole).start
-  unfold combination.given_by(earlier + [event], timing, sound)
-  unfold combination.given_by(earlier, timing, sound)
   one_more_event(earlier, event)
   sum_differs_at(
     range_list(0, combination.rows),
@@ -379,7 +350,6 @@ proof fn main_events_give_what_is_played<T: Owned + Copy>(
   claim combination.given_by(events, timing, sound)
     == if is_visible { combination.plays(located(sound, timing)) } else { 0 }
 
-  unfold combination.given_by(events, timing, sound)
   plays_row_by_row(combination, combination.rows, located(sound, timing))
 
   // A user's proof needs these steps if T holds a function.
