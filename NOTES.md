@@ -1,10 +1,18 @@
 # Notes
 
 ## Open questions about the spec
-None.
+1. **What should a batch do when its limit falls inside a chord,** that is, among beginnings that start
+   together? The ticket doesn't say. A remainder is only a span, so it can't tell the notes that were
+   given from those that weren't. Filling the batch would give those notes twice (rule 1), with empty
+   visible parts (rule 3). So for now a chord is never split:
+   - One that doesn't fit is left for the next batch. This batch is then short, and may be empty.
+   - One that's at the very start of the span, and is larger than the limit, comes whole and alone.
+     **That batch is over the limit.** Leaving it would stall the loop (rule 13), and dropping notes
+     would break rule 1. Would you rather that the call failed there?
 
 ## Rules that must always hold
 1. However I cut time into adjoining queries, I get the same beginnings: none lost, none doubled.
+   That goes for a span that I play in batches too.
 2. Times are exact. Nothing is rounded and nothing overflows, however late or fine the time.
 3. I get just the events that touch my span. An event's visible part is never empty, and lies inside
    both my span and the event's full extent.
@@ -27,6 +35,8 @@ None.
 9. A mask and its opposite together give exactly the original events: none lost, none doubled.
 10. Combining, masking and keeping never move, shorten or cut an event.
 11. The package's own fraction arithmetic only divides by a denominator above zero.
+12. Every event in a batch is a beginning in my span, with its own value and full extent.
+13. A remainder lies inside my span and is shorter than it, so my loop always moves on.
 
 ## Other rules
 - An empty span has no events, even in the middle of one. A pattern of no items is silent.
@@ -46,6 +56,12 @@ None.
 - A mask keeps an event once, however many it meets.
 - My functions may be called while a pattern is built, even for values that never meet. A 64-note
   melody, combined in turn with three patterns of 16 values, builds and answers in two seconds or so.
+- A batch is the span's earliest beginnings, in the usual order, up to a limit (but see question 1).
+  Continuations aren't given, and don't count. A limit below one is refused, as a period below one is.
+- The remainder runs from the first beginning that was left out to the span's end, and there's none if
+  none was left out. The visible parts of the batch's events stop where it starts.
+- A batch's work depends on how far it reaches, and not on how long the span is. It may look a cycle
+  past the remainder's start, or a few times as far as the distance to it, but never outside the span.
 
 ### Settled by the owner
 - A silent span needn't be cheap, beyond what rule 6 says. A fast, nearly silent reversal takes a step
