@@ -2,7 +2,7 @@
 
 pub module
 
-part src/meaning, src/meeting, src/meeting_proofs, src/query, src/query_proofs, src/shape
+part src/batch, src/meaning, src/meeting, src/meeting_proofs, src/query, src/query_proofs, src/shape
 
 import ./src/fraction
 import ./src/grid { Cycles, Grid }
@@ -25,6 +25,9 @@ pub type Instant = timeline.Instant
 
 // A number of cycles after which a variation comes round again.
 pub type Period = Int where it >= 1
+
+// How many events a player has room for.
+pub type Limit = Int where it >= 1
 
 // A timeline that goes on forever in both directions. Time is counted in cycles, and cycle n runs
 // from n to n + 1. A pattern never changes, and copying one is cheap.
@@ -112,6 +115,9 @@ pub Event<T: Owned + Copy + Shown> is Shown {
 pub spec fn Event.is_visible_in(self, span: Span) -> Bool {
   @part.has_time() and @part.is_inside(@whole) and @part.is_inside(span)
 }
+
+// Some of a span's beginnings, and the span to ask about next. That's none if nothing was left out.
+pub data Batch<T: Owned + Copy> { events: List<Event<T>>, remainder: Span? }
 
 // One event in each cycle, which lasts the whole cycle.
 pub fn repeat<T: Owned + Copy>(take value: T) -> Pattern<T> {
@@ -478,6 +484,26 @@ pub fn Pattern.beginnings(self, span: Span) -> List<Event<T>> {
   }
 
   @query(span).filter(event => event.is_beginning())
+}
+
+// The earliest beginnings in a span, up to a limit. The remainder starts at the first that was left
+// out, and no visible part goes past that.
+//
+// Beginnings that start together are never split, so a batch may be short, or even empty. If more
+// than `limit` are at the very start of the span, the batch is just those, and is over the limit.
+pub fn Pattern.batch(self, span: Span, limit: Limit) -> Batch<T> {
+  // Doubling keeps the work in proportion to how far the batch reaches.
+  var distance = Fraction(1)
+  loop {
+    window = cut_short(span, span.start.add(distance))
+    found = @beginnings(window)
+    if remainder_start(found, span, limit) is some(start) {
+      return Batch { events: events_before(found, start), remainder: Span(start, span.end) }
+    }
+
+    if window == span { return Batch { events: found, remainder: none } }
+    distance = distance.add(distance)
+  }
 }
 
 fn from_node<T: Owned + Copy>(take node: Node<T>) -> Pattern<T> {

@@ -314,3 +314,75 @@ test "a failure in the caller's join is passed on" {
     (n, name) => n + (name.to_int() else fail UnknownNote { name }),
   ) fails UnknownNote { name: "x" }
 }
+
+fn batched(pattern: Pattern<Text>, start: Fraction, end: Fraction, limit: Limit) -> Text {
+  Batch { events, remainder } = pattern.batch(Span(start, end), limit)
+  listed = events.map(event => "{event}").join(", ")
+  if remainder is some(rest) { "[{listed}] then {rest}" } else { "[{listed}]" }
+}
+
+test "a span is handed out a batch at a time" {
+  tune = notes("a b c d")
+  expect batched(tune, "0", "2", 3) == "[a 0..1/4, b 1/4..1/2, c 1/2..3/4] then 3/4..2"
+  expect batched(tune, "3/4", "2", 3) == "[d 3/4..1, a 1..5/4, b 5/4..3/2] then 3/2..2"
+  expect batched(tune, "3/2", "2", 3) == "[c 3/2..7/4, d 7/4..2]"
+}
+
+test "there's no remainder if every beginning fits" {
+  expect batched(notes("a b c d"), "0", "1", each(4, 100, Int.max_value()))
+    == "[a 0..1/4, b 1/4..1/2, c 1/2..3/4, d 3/4..1]"
+}
+
+test "a batch neither gives nor counts a continuation" {
+  expect batched(notes("a b c"), "1/6", "5/6", 1) == "[b 1/3..2/3] then 2/3..5/6"
+  expect batched(notes("a b c"), "2/3", "5/6", 1) == "[c 2/3..5/6 of 2/3..1]"
+}
+
+test "a remainder starts at the next beginning, after any rests" {
+  tune = sequence([note("a"), silence(), silence(), note("b")])
+  expect batched(tune, "-1", "0", 1) == "[a -1..-3/4] then -1/4..0"
+}
+
+test "a visible part stops where the remainder starts, and no sooner" {
+  layers = stack([note("pad").slow("2"), notes("x y").late("1/4")])
+  expect batched(layers, "0", "2", 2) == "[pad 0..3/4 of 0..2, x 1/4..3/4] then 3/4..2"
+  expect batched(note("pad").slow("9"), "0", "7", 1) == "[pad 0..7 of 0..9]"
+}
+
+const trillion: Fraction = "1000000000000"
+
+test "a batch of a very long span comes at once" {
+  expect batched(notes("a b"), "0", trillion, 3)
+    == "[a 0..1/2, b 1/2..1, a 1..3/2] then 3/2..1000000000000"
+}
+
+test "a batch of very long events comes at once" {
+  expect batched(note("x").slow(trillion), "1", trillion.mul("5"), 2)
+    == "[x 1000000000000..2000000000000, x 2000000000000..3000000000000]"
+      + " then 3000000000000..5000000000000"
+}
+
+test "silence and an empty span give an empty batch, and no remainder" {
+  expect batched(silence(), "0", trillion, 1) == "[]"
+  expect batched(notes("a b c"), "1/2", "1/2", 1) == "[]"
+}
+
+test "a limit has to be at least one" { expect Limit.of(each(0, -1)) is none }
+
+fn note_then_chord() -> Pattern<Text> {
+  sequence([note("a"), stack([note("c"), note("e"), note("g")])])
+}
+
+test "a chord that doesn't fit is left whole for the next batch" {
+  expect batched(note_then_chord(), "0", "2", each(1, 2, 3)) == "[a 0..1/2] then 1/2..2"
+  expect batched(note_then_chord(), "1/4", "2", 2) == "[] then 1/2..2"
+  expect batched(note_then_chord(), "1/2", "2", 3) == "[c 1/2..1, e 1/2..1, g 1/2..1] then 1..2"
+}
+
+test "a chord at the span's start comes whole and alone if it's over the limit" {
+  limit = each(1, 2)
+  expect batched(note_then_chord(), "1/2", "2", limit) == "[c 1/2..1, e 1/2..1, g 1/2..1] then 1..2"
+  expect batched(note_then_chord(), "1/2", "1", limit) == "[c 1/2..1, e 1/2..1, g 1/2..1]"
+  expect batched(stack([note("c"), note("c"), note("c")]).slow("5"), "0", "9", limit)
+    == "[c 0..5, c 0..5, c 0..5] then 5..9"
+}
