@@ -1,6 +1,6 @@
 // The rules that users rely on, tried on random patterns without the model.
 
-import cycles { Event, Fraction, Pattern, Span }
+import cycles { Batch, Event, Fraction, Pattern, Span }
 import random { Rng }
 import ./recipes {
   Scale, build, random_recipe, random_second, random_speed, random_time, random_times,
@@ -122,4 +122,28 @@ test "combining, masking and keeping never move, shorten or cut an event" (seed:
   expect combined.all(event => original.has(event)) and original.all(event => combined.has(event))
   expect main.mask(second).query(span).all(event => original.has(event))
   expect main.keep(value => value == 1).query(span) == original.filter(event => event.value == 1)
+}
+
+test "a player's loop moves on, and gets each beginning once and in order" (seed: Int) {
+  scale = each(Scale.all)
+  var rng = random.new(seed)
+  pattern = build(random_recipe(edit rng, scale))
+  whole_piece = random_span(edit rng, scale)
+
+  var played = List<(Int, Span)>(), next: Span? = whole_piece
+  while next is some(span) {
+    // The room in a player's queue changes from one call to the next.
+    limit = 1 + rng.below(8)
+    Batch { events, remainder } = pattern.batch(span, limit)
+    expect events.size <= limit or events.all(event => event.whole.start == span.start)
+    expect events == pattern.beginnings(Span(span.start, remainder?.start else span.end))
+    if remainder is some(rest) {
+      expect span.start.is_before(rest.start) and rest.end == span.end
+    }
+
+    played.extend(events.map(event => (event.value, event.whole)))
+    next = remainder
+  }
+
+  expect played == begun(pattern, whole_piece)
 }

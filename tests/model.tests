@@ -1,7 +1,7 @@
 // A slow, plain version of the package, which shares none of its code. It works the other way
 // round: it asks each item for events in the item's own time, and then moves those events.
 
-import cycles { Event, Span }
+import cycles { Batch, Event, Span }
 import random
 import ./ratio { Ratio, less, minus, over, plus, ratio, times }
 import ./recipes { Recipe, Scale, build, random_recipe, random_times }
@@ -126,7 +126,7 @@ fn play_moved(recipe: Recipe, source: Arc, target: Arc, arc: Arc, path: List<Int
   })
 }
 
-fn expected_events(recipe: Recipe, arc: Arc) -> List<Event<Int>> {
+fn joined_sounds(recipe: Recipe, arc: Arc) -> List<Sound> {
   var pieces = play(recipe, arc, [])
   pieces.sort_by(piece => piece.path[..])
   pieces.sort_with((a, b) => less(a.part.from, b.part.from))
@@ -142,11 +142,35 @@ fn expected_events(recipe: Recipe, arc: Arc) -> List<Event<Int>> {
     }
   }
 
-  sounds.map(sound => Event {
-    value: sound.value,
-    whole: sound.whole.span(),
-    part: sound.part.span(),
-  })
+  sounds
+}
+
+fn Sound.event(self) -> Event<Int> {
+  Event { value: @value, whole: @whole.span(), part: @part.span() }
+}
+
+fn expected_events(recipe: Recipe, arc: Arc) -> List<Event<Int>> {
+  joined_sounds(recipe, arc).map(sound => sound.event())
+}
+
+// Plays the whole arc, and then takes a chord at a time until one doesn't fit.
+fn expected_batch(recipe: Recipe, arc: Arc, limit: Int) -> Batch<Int> {
+  begun = joined_sounds(recipe, arc).filter(sound => sound.part.from == sound.whole.from)
+  var given = List<Sound>()
+  for chord in begun.chunks_by(sound => sound.whole.from) {
+    from = chord[0].whole.from
+    if given.size + chord.size > limit and from != arc.from {
+      played = Arc { from: arc.from, to: from }
+      return Batch {
+        events: given.map(sound => Sound { ..sound, part: sound.part.within(played) }.event()),
+        remainder: Arc { from, to: arc.to }.span(),
+      }
+    }
+
+    given.extend(chord)
+  }
+
+  Batch { events: given.map(sound => sound.event()), remainder: none }
 }
 
 test "a query gives the model's events, in the model's order" (seed: Int) {
@@ -160,6 +184,18 @@ test "a query gives the model's events, in the model's order" (seed: Int) {
     // The recipe and the arc are here so that a failure shows them.
     expect (recipe, arc, build(recipe).query(arc.span()))
       == (recipe, arc, expected_events(recipe, arc))
+  }
+}
+
+test "a batch has the model's events and remainder" (seed: Int) {
+  scale = each(Scale.all)
+  var rng = random.new(seed)
+  for _ in 0..5 {
+    recipe = random_recipe(edit rng, scale)
+    (from, _, to) = random_times(edit rng, scale)
+    (arc, limit) = (Arc { from, to }, 1 + rng.below(6))
+    expect (recipe, arc, limit, build(recipe).batch(arc.span(), limit))
+      == (recipe, arc, limit, expected_batch(recipe, arc, limit))
   }
 }
 

@@ -124,3 +124,31 @@ test "a nearly silent pattern costs only the cycles that its span covers" {
   around_note = Span(note.start.sub(Fraction(50, speed)), note.end.add(Fraction(50, speed)))
   expect pattern.query(around_note).map(event => event.whole) == [note]
 }
+
+test "a batch costs little in a vast span, whether its events are near or far apart" {
+  tune = wrap(wrap(cycles.steps([1, 2]), each(Wrapper.all)), each(Wrapper.all))
+  pattern = tune.slow(each(Fraction(1), Fraction(1000)))
+  span = Span(vast.neg(), vast)
+  batch = pattern.batch(span, 3)
+  expect batch.events.size == 3 and batch.remainder?.end == span.end
+}
+
+// The second note starts at `distance`. A cycle after twice that, the notes are countless.
+test "a batch looks only a cycle past its remainder, or a few times the distance to it" {
+  distance = each(Fraction(1, 1000), Fraction(1), Fraction(1025), vast)
+  (one, countless) = (cycles.repeat(1), cycles.repeat(2).fast(vast.mul(vast)))
+  margin = distance.add("1")
+  pattern = cycles.weighted([(Positive(distance), one), (margin, one), (margin, countless)])
+    .slow(distance.add(margin).add(margin))
+
+  batch = pattern.batch(Span("0", vast.mul(vast)), 1)
+  expect batch.events.map(event => event.whole) == [Span("0", distance)]
+  expect batch.remainder?.start == distance
+}
+
+test "a batch doesn't look outside its span" {
+  (countless, length) = (cycles.repeat(2).fast(vast), each(Fraction(1, 3), Fraction(5), vast))
+  pattern = cycles.sequence([countless, cycles.repeat(1), countless]).slow(length.mul("3"))
+  middle = Span(length, length.mul("2"))
+  expect pattern.batch(middle, 5).events.map(event => event.whole) == [middle]
+}
