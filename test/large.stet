@@ -68,6 +68,26 @@ fn long_second() {
   ensure(pulse.mask(gate).query(Span.cycle(0)).size == size / 4, "a long mask")
 }
 
+// The batches never line up with the chords or the bars.
+fn long_piece_in_batches() {
+  tune = cycles.stack([cycles.steps([1, 2, 3]), cycles.steps([4, 5])])
+  var begun = 0, next: Span? = Span("0", "100000")
+  while next is some(span) {
+    batch = tune.batch(span, 64)
+    ensure(63 <= batch.events.size <= 64 or batch.remainder is none, "the size of a batch")
+    begun += batch.events.size
+    next = batch.remainder
+  }
+
+  ensure(begun == 500_000, "a long piece in batches")
+}
+
+fn large_batch() {
+  end: Fraction = "1000000000000"
+  batch = cycles.steps([1, 2, 3, 4, 5]).batch(Span("0", end), 500_000)
+  ensure(batch.events.size == 500_000 and batch.remainder == Span("100000", end), "a large batch")
+}
+
 fn main() {
   long_query()
   hour_of_frames()
@@ -75,4 +95,6 @@ fn main() {
   deep_nesting()
   thrice_combined()
   long_second()
+  long_piece_in_batches()
+  large_batch()
 }

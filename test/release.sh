@@ -24,7 +24,7 @@ fn count_events<T: Owned + Copy>(value: T) -> Int {
   pair = cycles.steps([value, value])
   turns = cycles.alternate([pair, cycles.repeat(value)])
   bar = cycles.weighted([(Positive("3"), cycles.sequence([turns])), (Positive("1"), pair)])
-  cycles.stack([bar, cycles.silence()])
+  tune = cycles.stack([bar, cycles.silence()])
     .fast("2")
     .slow("4")
     .early("1/8")
@@ -34,8 +34,8 @@ fn count_events<T: Owned + Copy>(value: T) -> Int {
     .combine(pair, (own, _) => own, fallback: value)
     .mask(pair)
     .opposite_mask(pair.keep(_ => false))
-    .beginnings(Span(Fraction(0), Fraction(1)))
-    .size
+  span = Span(Fraction(0), Fraction(1))
+  tune.beginnings(span).size + tune.batch(span, 1).events.size
 }
 
 // A bare rhythm, an animation, and a pattern of patterns.
@@ -46,7 +46,7 @@ fn main() {
 END
 
 stet release
-test "$(out/main)" = "[2, 2, 2] [1 0..1]"
+test "$(out/main)" = "[3, 3, 3] [1 0..1]"
 
 # A proof can fail for one type and pass for another. If the release proves nothing, then no type
 # can make it fail. Its report starts by saying how much it proved.
@@ -58,4 +58,4 @@ head -n 1 out/main.report | grep "has no proved claims"
 awk '{ print } /^fn count_events/ { print "  claim result >= 0\n" }' src/main.stet > claimed
 mv claimed src/main.stet
 stet release
-test "$(out/main)" = "[2, 2, 2] [1 0..1]"
+test "$(out/main)" = "[3, 3, 3] [1 0..1]"
