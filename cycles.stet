@@ -2,9 +2,16 @@
 
 pub module
 
-part src/batch, src/meaning, src/meeting, src/meeting_proofs, src/query, src/query_proofs, src/shape
+part src/batch
+part src/batch_proofs
+part src/meaning
+part src/meeting
+part src/meeting_proofs
+part src/query
+part src/query_proofs
+part src/shape
 
-import ./src/fraction
+import ./src/fraction { is_less }
 import ./src/grid { Cycles, Grid }
 import ./src/integer { Integer }
 import ./src/rational { whole }
@@ -474,6 +481,7 @@ pub fn Pattern.query(self, span: Span) -> List<Event<T>> {
 // The events that begin in a span, which are the ones for a player to start.
 pub fn Pattern.beginnings(self, span: Span) -> List<Event<T>> {
   claim every event in result { span.includes(event.whole.start) }
+  claim every event in result { event.is_beginning() and event.is_visible_in(span) }
 
   // An event is listed once for each layer that plays its first instant, if that's in the span.
   claim every sound: Sound<T> {
@@ -492,12 +500,35 @@ pub fn Pattern.beginnings(self, span: Span) -> List<Event<T>> {
 // Beginnings that start together are never split, so a batch may be short, or even empty. If more
 // than `limit` are at the very start of the span, the batch is just those, and is over the limit.
 pub fn Pattern.batch(self, span: Span, limit: Limit) -> Batch<T> {
+  claim every event in result.events { event.is_beginning() and event.is_visible_in(span) }
+
+  // A player's loop always moves on, and to a time at which something begins.
+  claim if result.remainder is some(rest) {
+    is_less(span.start, rest.start)
+      and rest.has_time()
+      and identical(rest.end, span.end)
+      and @begins_at(rest.start.value())
+      and every event in result.events { not is_less(rest.start, event.part.end) }
+  }
+
+  // The events are just those that begin before the remainder.
+  claim every sound: Sound<T> {
+    first = sound.at_start()
+    is_left_out = result.remainder is some(rest) and rest.holds(first.instant)
+    times_listed(result.events, sound)
+      == if span.holds(first.instant) and not is_left_out { @plays(first) } else { 0 }
+  }
+
   // Doubling keeps the work in proportion to how far the batch reaches.
   var distance = Fraction(1)
   loop {
+    invariant distance.is_positive()
+
+    proof rational.positives_add_up(distance.value(), distance.value())
     window = cut_short(span, span.start.add(distance))
     found = @beginnings(window)
     if remainder_start(found, span, limit) is some(start) {
+      proof listed_events_begin(self, found, window)
       return Batch { events: events_before(found, start), remainder: Span(start, span.end) }
     }
 

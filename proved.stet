@@ -1,7 +1,7 @@
 // Laws about several calls. This file is only here for its proofs, and users can't import it.
 
 import ./cycles {
-  Event, Fraction, Pattern, Period, Positive, Sound, Span, times_listed, times_shown,
+  Batch, Event, Fraction, Limit, Pattern, Period, Positive, Sound, Span, times_listed, times_shown,
 }
 import ./src/rational { Rational, whole }
 import ./src/timeline { Instant, squeeze, stretch }
@@ -32,6 +32,23 @@ pub proof fn adjoining_spans_have_the_beginnings_of_their_union(
   first.end.equals_by_value(second.start)
   union.start.equals_by_value(first.start)
   union.end.equals_by_value(second.end)
+}
+
+// So by induction, a player's loop gets each of the span's beginnings exactly once.
+pub proof fn a_batch_and_its_remainder_have_the_beginnings_of_the_span(
+  pattern: Pattern<Int>,
+  span: Span,
+  limit: Limit,
+  sound: Sound<Int>,
+) {
+  claim if pattern.batch(span, limit) returns batch and pattern.beginnings(span) returns all {
+    match batch.remainder {
+      some(rest) => if pattern.beginnings(rest) returns later {
+        times_listed(batch.events, sound) + times_listed(later, sound) == times_listed(all, sound)
+      }
+      none => times_listed(batch.events, sound) == times_listed(all, sound)
+    }
+  }
 }
 
 pub proof fn two_spans_agree_where_they_overlap(
@@ -215,4 +232,8 @@ pub fn look_up(pattern: Pattern<Int>, table: Map<Int, Int>) -> Pattern<Int> {
 
 pub fn accent(pattern: Pattern<Int>, second: Pattern<Int>, fallback: Int?) -> Pattern<Int> {
   pattern.combine(second, (a, b) => max(a, b), fallback).keep(value => value > 0)
+}
+
+pub fn next_batch(pattern: Pattern<Int>, span: Span, limit: Limit) -> Batch<Int> {
+  pattern.batch(span, limit)
 }

@@ -5,8 +5,13 @@ part of cycles
 // Where the first beginning that doesn't fit starts. Those at the very start of the span always
 // fit, since leaving one out would make the remainder the whole span again.
 fn remainder_start<T: Owned + Copy>(found: [Event<T>], span: Span, limit: Limit) -> Fraction? {
+  claim if result is some(start) {
+    is_less(span.start, start) and any event in found { identical(event.whole.start, start) }
+  }
+
   for at in limit..found.size {
-    if span.start.is_before(found[at].part.start) { return found[at].part.start }
+    start = found[at].whole.start
+    if span.start.is_before(start) { return start }
   }
 
   none
@@ -14,10 +19,28 @@ fn remainder_start<T: Owned + Copy>(found: [Event<T>], span: Span, limit: Limit)
 
 // The events that start before `end`, with their visible parts stopped there.
 fn events_before<T: Owned + Copy>(take events: List<Event<T>>, end: Fraction) -> List<Event<T>> {
+  claim every kept in result {
+    any event in old events { kept.is_cut_from(event, end) }
+  }
+
+  claim every sound: Sound<T> {
+    times_listed(result, sound) == times_listed_before(old events, end, sound)
+  }
+
   var kept = List<Event<T>>()
-  for event in take events {
-    if event.part.start.is_before(end) {
+  for done, event in take events {
+    invariant every short in kept {
+      any long in old events { short.is_cut_from(long, end) }
+    }
+
+    invariant every sound: Sound<T> {
+      times_listed(kept, sound) == times_listed_before((old events)[..done], end, sound)
+    }
+
+    proof one_more_listed((old events)[..done], event)
+    if event.whole.start.is_before(end) {
       part = cut_short(event.part, end)
+      proof one_more_listed(kept, Event { ..event, part })
       kept.push(Event { ..event, part })
     }
   }

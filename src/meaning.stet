@@ -131,6 +131,13 @@ pub spec fn Sound.at_start(self) -> Sound<T> {
   Sound { ..self, instant: Instant { time: @whole.start, is_just_after: true } }
 }
 
+// Whether one of the pattern's events begins at this time.
+pub spec fn Pattern.begins_at(self, time: Rational) -> Bool {
+  opaque
+
+  any sound: Sound<T> { sound.whole.start == time and @plays(sound.at_start()) > 0 }
+}
+
 // Whether the event has this sound's value and full extent.
 pub spec fn Event.makes(self, sound: Sound<T>) -> Bool {
   identical(@value, sound.value) and @whole.value() == sound.whole
