@@ -38,7 +38,6 @@ proof fn one_more_listed<T: Owned + Copy>(events: [Event<T>], event: Event<T>) {
   claim every sound: Sound<T> {
     times_listed(events + [event], sound) == times_listed(events, sound) + Int(event.makes(sound))
   } by {
-    unfold times_listed(events + [event], sound)
     unfold times_listed(events, sound)
   }
 }
