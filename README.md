@@ -26,7 +26,8 @@ tom begins: 9/4..5/2 of 9/4..5/2
 kick begins: 5/2..11/4 of 5/2..3
 ```
 A query from 11/4 would show that kick as continuing. demo/main.stet is a longer example, which
-draws four bars of drums, follows a lamp from frame to frame, and puts accents over a melody.
+draws four bars of drums, follows a lamp from frame to frame, puts accents over a melody, and queues
+a bar in batches.
 
 ## Time
 Time is counted in cycles, and goes on in both directions. How long a cycle lasts is up to you.
@@ -73,12 +74,51 @@ A query's work grows with the cycles and slots that its span covers in each part
 not with how late it is. A silent cycle costs as much as any other, unless it's in a part that holds
 no value at all, so a pattern that's very fast and nearly silent can be slow to query. In a sequence,
 one long event takes time and memory for each slot that it shows in.
-A million events take about a second and 300 MB, so ask about a long timeline a piece at a time.
+A million events take about a second and 300 MB, so play a long timeline in batches.
 Patterns can nest some tens of thousands deep before the stack runs out.
 
 `map` copies a part once for each place that uses it, so its time and memory can double with each
 `every_nth` in a chain, or each `sequence([p, p])`. Twenty in a row take about 700 MB. Map first
 where you can. That doesn't help a chain of variations that each call `map`.
+
+## Playing in batches
+If your player can queue only so many events, `p.batch(span, limit)` gives the span's earliest
+beginnings as `events`, and the span to ask about next as `remainder`.
+
+```stet
+import local/cycles { Span }
+
+fn main() {
+  tune = cycles.steps<Text>(["a", "b", "c", "d"])
+
+  var next: Span? = Span("0", "2")
+  while next is some(span) {
+    batch = tune.batch(span, 3)
+    Console.print("{batch.events}")
+    next = batch.remainder
+  }
+}
+```
+```
+[a 0..1/4, b 1/4..1/2, c 1/2..3/4]
+[d 3/4..1, a 1..5/4, b 5/4..3/2]
+[c 3/2..7/4, d 7/4..2]
+```
+- The remainder runs from the first beginning that was left out to the end of your span. It's none
+  if nothing was left out. Continuations aren't given, and don't count.
+- An event's `part` stops where the remainder starts, so take a note's length from its `whole`.
+- Beginnings that start together are never split. A chord that doesn't fit waits for the next batch,
+  so a batch can be short or even empty. Stop when there's no remainder, and not before.
+- **A batch goes over the limit if more than that many events begin at the very start of the span.**
+  It then has just those, since otherwise notes would be lost or doubled, or your loop would stall.
+  Choose a limit that's at least your largest chord, or check `events.size`.
+- The limit is a `Limit`, which is an Int from 1 up. Passing any other panics, so test one from
+  outside with `Limit.of(n)`.
+
+**What it costs.** A batch queries the span's first cycle, and then twice as much each time, until it
+finds where the remainder starts or reaches the span's end. So it looks at one cycle, or at most twice
+the distance to the remainder, however long the span is. It pays for every event in that time: if one
+cycle has a million, even a small batch takes about a second. A batch of a million takes about five.
 
 ## One pattern shaping another
 This puts five accents over a three-note melody. The two line up again after five cycles.
@@ -141,6 +181,14 @@ succeed. slow/release_with_claim.sh tries `()`, a stored function and a pattern.
 - Each part of a pattern is asked only about time inside your span, apart from the second pattern of
   a combination or a mask.
 
+**Batches**
+- Every event in a batch is a beginning in your span, with its own value and full extent. Its visible
+  part isn't empty, and doesn't go past the start of the remainder.
+- A remainder isn't empty, starts later than your span, at a time when an event begins, and ends where
+  your span does.
+- A batch has exactly the beginnings that come before its remainder, or all of the span's if there's
+  none. So the two together lose none and double none. This too says nothing of their order.
+
 **Patterns**
 - `repeat`, `silence` and `stack` play what the table above says. The slots of `sequence` and
   `weighted` hold their items in order, have the right shares, and fill the cycle.
@@ -166,6 +214,9 @@ ends of an Int and beyond.
 - Events come in order of time and then of layer, and one that's visible without a break comes in
   one piece, except that it's cut wherever an `every_nth` switches versions. The proofs would allow
   any order, and an event that's cut anywhere.
+- A batch keeps to its limit, apart from a chord at the span's start, and is as full as whole chords
+  allow. Both rely on that order. Its visible parts are cut no shorter than the remainder requires,
+  and it looks no further than is said above.
 - `steps`, `alternate` and `map` build the right pattern. Whatever they build is queried as above.
 - `keep` and `combine` build the right pattern, and so never move, shorten or cut an event. A mask's
   copy of its second pattern has the right timing. What's proved is that a query finds just the
@@ -178,7 +229,8 @@ ends of an Int and beyond.
   exactly what it works through. No bound on that is proved.
 
 ### Checked at run time
-A call panics if you give it a speed or a weight that isn't above zero, a period below one, a zero
-denominator or divisor, a span that ends before it starts, or nesting that's too deep for the stack.
+A call panics if you give it a speed or a weight that isn't above zero, a period or a limit below
+one, a zero denominator or divisor, a span that ends before it starts, or nesting that's too deep for
+the stack.
 
 `Sound`, `Rational`, `Interval`, `Instant` and the spec functions are exported only for claims.

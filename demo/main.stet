@@ -1,5 +1,5 @@
-// Draws four bars of a groove, follows a lamp through frames that don't line up with it, and puts
-// accents over a melody.
+// Draws four bars of a groove, follows a lamp through frames that don't line up with it, puts
+// accents over a melody, and queues the groove's first bar in batches.
 
 import cycles { Fraction, Pattern, Span }
 
@@ -62,6 +62,18 @@ fn accented_melody() -> Text {
     .join(" | ")
 }
 
+// The queue has room for two hits. Those that land together stay together, so a batch may be short.
+fn queued(pattern: Pattern<Drum>) -> Text {
+  var batches = List<Text>(), next: Span? = Span.cycle(0)
+  while next is some(span) {
+    batch = pattern.batch(span, 2)
+    batches.push(batch.events.map(event => event.value.name).join(" "))
+    next = batch.remainder
+  }
+
+  batches.join(" | ")
+}
+
 fn main() {
   pattern = groove()
   for drum in Drum.all { Console.print(lane(pattern, drum)) }
@@ -69,4 +81,6 @@ fn main() {
   follow_lamp()
   Console.print("")
   Console.print(accented_melody())
+  Console.print("")
+  Console.print(queued(pattern))
 }

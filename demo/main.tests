@@ -12,3 +12,7 @@ test "the third bar is reversed, and the lamp's colors span frames" {
 test "five accents drift across a three-note melody" {
   expect accented_melody() == "C e G | c e G | c E g | c E g | C e g"
 }
+
+test "hits that land together are queued together" {
+  expect queued(groove()) == "kick | hat clap | snare hat | kick | kick hat | snare | hat clap"
+}
