@@ -167,16 +167,19 @@ The proofs are for patterns of Int, at times of any size, and for calls that ret
 claims of std and big as given. src/meaning.stet defines what a pattern plays, one instant at a
 time, and proved.stet has the laws about several calls.
 
-Your release doesn't repeat these proofs, unless one of yours relies on them, as a claim on a
-function that queries does. Then they're proved again for your type of value, which isn't sure to
-succeed. slow/release_with_claim.sh tries `()`, a stored function and a pattern.
+Your release normally doesn't repeat these proofs. But if a proof of yours relies on them, as when you
+put a claim on a function that queries a pattern, they're proved again for your type of value, and
+that may fail. slow/release_with_claim.sh tries `()`, a stored function and a pattern.
+
+The order of events, a batch's size and the time that a call takes aren't proved. "Only tested", below,
+has the full list.
 
 **Queries**
 - At each instant of your span, a query shows just the events that the pattern plays, with the right
   values and full extents, and once for each layer that plays them.
 - An event's visible part is never empty, and lies inside both its full extent and your span.
 - Two adjoining spans have exactly the beginnings of their union: none is lost, and none is doubled.
-  This counts beginnings by value and full extent, and says nothing of their order.
+  Beginnings are compared by value and full extent.
 - Two spans that overlap show the same events, with the same values, wherever they overlap.
 - Each part of a pattern is asked only about time inside your span, apart from the second pattern of
   a combination or a mask.
@@ -184,10 +187,10 @@ succeed. slow/release_with_claim.sh tries `()`, a stored function and a pattern.
 **Batches**
 - Every event in a batch is a beginning in your span, with its own value and full extent. Its visible
   part isn't empty, and doesn't go past the start of the remainder.
-- A remainder isn't empty, starts later than your span, at a time when an event begins, and ends where
-  your span does.
+- A remainder is shorter than your span, and is never empty. It starts where an event begins, and
+  ends where your span ends.
 - A batch has exactly the beginnings that come before its remainder, or all of the span's if there's
-  none. So the two together lose none and double none. This too says nothing of their order.
+  no remainder. So playing a span in batches loses none and doubles none.
 
 **Patterns**
 - `repeat`, `silence` and `stack` play what the table above says. The slots of `sequence` and
@@ -197,8 +200,8 @@ succeed. slow/release_with_claim.sh tries `()`, a stored function and a pattern.
   subtract the shift. Speeding up and then slowing down equally, or the other way round, gives back
   the same pattern, and so the same events.
 - `reversed` moves each time t of cycle n to 2n + 1 - t. Reversing twice gives back the same
-  pattern. With a stack in between, so that both reversals are worked through, it shows the same
-  events at each instant.
+  pattern. If you put the pattern in a stack of its own between the two reversals, you still get
+  the same events at each instant.
 - At each instant, a mask and its opposite together show exactly the original events. An event that
   either of them keeps has its own value and full extent, and is visible whenever it was before.
 
@@ -216,11 +219,12 @@ ends of an Int and beyond.
   any order, and an event that's cut anywhere.
 - A batch keeps to its limit, apart from a chord at the span's start, and is as full as whole chords
   allow. Both rely on that order. Its visible parts are cut no shorter than the remainder requires,
-  and it looks no further than is said above.
+  and it looks no further ahead than "Playing in batches" says.
 - `steps`, `alternate` and `map` build the right pattern. Whatever they build is queried as above.
-- `keep` and `combine` build the right pattern, and so never move, shorten or cut an event. A mask's
-  copy of its second pattern has the right timing. What's proved is that a query finds just the
-  meetings in what they built.
+- `keep` and `combine` give the right events and values, and never move, shorten or cut an event.
+  The proofs cover querying the pattern that they build, but not building it.
+- `mask` and `opposite_mask` each keep the right events. The proofs cover meeting their copy of the
+  second pattern, but not that the copy has the second's timing.
 - Without `including`, `every_nth` changes the last cycle of each period.
 - Fractions are read, printed and converted correctly, and `Span.cycle` and `duration` are right.
 - Calls return, and don't panic on good arguments.
