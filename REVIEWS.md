@@ -46,3 +46,71 @@ All through a separate program that adds the package.
   `to_float`, and 46 odd texts for `parse`. Limits of 0 and -1 are refused.
 - Masks, combinations, sequences and variations nested 20,000 deep, a chord of 200,000 notes, events
   10^1000 cycles apart, a period of 10^12, and eight tasks playing one pattern.
+
+## 2027-01-07, at 4f25c0c
+A second look, where the review above didn't go. I found no wrong or lost event. There's one bug, in
+what a user's release has to prove. The code hasn't changed, so all of the above is still open.
+
+### Bug: an unrelated claim makes a user's release prove the package's claims
+- **Input:** `stet release` of this program, in an empty project that has added the package. Its only
+  claim has nothing to do with patterns.
+  ```stet
+  import local/cycles { Span }
+
+  fn volume(n: Int) -> Int {
+    claim 0 <= result <= 127
+
+    n.clamp(0, 127)
+  }
+
+  fn show() { Console.print("{cycles.steps([1, 2]).query(Span.cycle(0))}") }
+
+  fn main() {
+    show()
+    Console.print("{volume(Env.args().size)}")
+  }
+  ```
+- **Right answer:** "Proved 1 claim", as for `volume` in a program without the package. Rule 7 of
+  NOTES.md says "Unless my own proofs rely on the package's claims, my release has none of them to
+  prove", and README.md says the same under "What's proved".
+- **What it did:** "Proved 41 claims". With `--fresh` it took 33 s, against 13 s with no claim. The
+  cost grows with the types of value that are played: a program with ten, among them nested patterns
+  and a recursive variant, took 490 s beside one other release, against 61 s with no claim. Every
+  release that I tried did pass, so I've seen only lost time. But README.md says that these proofs may
+  fail for a user's type, and rule 7 is what should keep that from such a user.
+
+### For the owner to decide
+README.md or NOTES.md allows or warns of most of these, but they could hurt a user.
+1. **Masking by a score that has a layer for each note takes minutes.** Layer i of 10,000 is
+   `weighted([(1, repeat(i)), (9999, silence())])`, late by i/10000. Their stack is queried over one
+   cycle in 0.1 s, but `steps` of 10,000 values masked by it take 249 s, and 5,000 of each take 65 s.
+   Rule 6 lets a stack ask each layer, but README.md says a million main events take five seconds.
+2. **`combine` panics over a pair that never meets.** Take `steps` of the chords [60, 64, 67] and
+   [60, 64, 67, 70], combined with `steps([2, 3])` by `(chord, i) => chord[i]`. It would play 67 and
+   70, but building it panics, on index 3 of the first chord.
+3. **A few long lanes use up the memory.** Three `steps` of 512 values, combined in turn into tuples,
+   take 3.2 GB to give 512 events. Two of 10,000 take 1.6 GB. So does a gate with a chain of
+   variations: a mask by two slots with 22 `every_nth` reversals takes 3.2 GB.
+4. **A long note in a slot can change its value partway, or lose its beginning.** Let p be
+   `sequence([repeat(1).slow("2"), silence()])`, in 0..2. Combined with `steps([10, 20])`, it begins
+   with 10 and continues with 20. Masked by `sequence([silence(), repeat(1)])`, only the continuation
+   is left. That follows from NOTES.md, but README.md warns of such a thing only for reversals.
+5. **`fallback: none` silently drops events when the second pattern holds optionals.** It means "no
+   fallback", even where `join` takes an `Int?`. The value none has to be passed inside a `some`.
+6. **Nesting runs out far sooner in JavaScript and Wasm** than README.md's "tens of thousands". In
+   node, a query panics on 5,000 nested stacks, or on a chain of 2,000 variations (1,000 in Wasm).
+7. **Long decimals are slow.** With `.late("0.30000000000000004").fast("1.0594630943592953")`, as
+   printed floats would give, a million events take 16 s and not about one. `Fraction.parse` has no
+   limit on outside text, and a million digits take 23 s.
+
+### What I tried
+All through separate programs that add the package.
+- Releases of a user's program, with a claim of its own, for over twenty types of value, and one with
+  `must only panic explicitly`. All passed, as did slow/release_with_claim.sh.
+- Builds for JavaScript and Wasm, in node but not a browser. On 5,000 random patterns, queries and
+  loops of batches matched the native build, at times around 2^32, 2^53 and 2^63. On 20,000 pairs of
+  fractions, arithmetic and `to_float` matched Python's.
+- Values that are NaN, optional, ranged, a megabyte long, or hold a pattern of their own type.
+- Mistakes that mustn't pass silently. A literal such as `"1{n}/4"`, and `<`, `max` or `sorted` on
+  fractions, don't compile, and `fast("0")` panics.
+- The order of 67,000 events in 50 layers, with many ties, and dropping a pattern five million deep.
