@@ -1,14 +1,7 @@
 # Notes
 
 ## Open questions about the spec
-1. **What should a batch do when its limit falls inside a chord,** that is, among beginnings that start
-   together? The ticket doesn't say. A remainder is only a span, so it can't tell the notes that were
-   given from those that weren't. Filling the batch would give those notes twice (rule 1), with empty
-   visible parts (rule 3). So for now a chord is never split:
-   - One that doesn't fit is left for the next batch. This batch is then short, and may be empty.
-   - One that's at the very start of the span, and is larger than the limit, comes whole and alone.
-     **That batch is over the limit.** Leaving it would stall the loop (rule 13), and dropping notes
-     would break rule 1. Would you rather that the call failed there?
+None.
 
 ## Rules that must always hold
 1. However I cut time into adjoining queries, I get the same beginnings: none lost, none doubled.
@@ -56,7 +49,7 @@
 - A mask keeps an event once, however many it meets.
 - My functions may be called while a pattern is built, even for values that never meet. A 64-note
   melody, combined in turn with three patterns of 16 values, builds and answers in two seconds or so.
-- A batch is the span's earliest beginnings, in the usual order, up to a limit (but see question 1).
+- A batch is the span's earliest beginnings, in the usual order, up to a limit (but see chords, below).
   Continuations aren't given, and don't count. A limit below one is refused, as a period below one is.
 - The remainder runs from the first beginning that was left out to the span's end, and there's none if
   none was left out. The visible parts of the batch's events stop where it starts.
@@ -71,3 +64,6 @@
 - Reversing plays each cycle backward, and the cycles stay in their order. So an event that crosses a
   cycle line can continue without ever having begun.
 - A speed of zero or less is refused.
+- A batch never splits a chord, that is, beginnings that start together. One that doesn't fit is left
+  for the next batch, so this one is short, and may be empty. One at the very start of the span that's
+  larger than the limit comes whole and alone, and the call doesn't fail.
