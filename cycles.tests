@@ -267,6 +267,15 @@ test "an event that meets nothing is dropped, unless there's a fallback" {
     == "a+red 0..1/4, b+red 1/4..1/2, c+white 1/2..3/4, d+white 3/4..1"
 }
 
+fn add_or_100(own: Int, met: Int?) -> Text { "{own + (met else 100)}" }
+
+test "none is a fallback like any other, if the second pattern holds optionals" {
+  (main, second) = (steps([1, 2]), sequence([repeat<Int?>(5), silence()]))
+  expect shown(main.combine(second, add_or_100, fallback: none), "0", "1") == "6 0..1/2, 102 1/2..1"
+  expect shown(main.combine(second, add_or_100, fallback: 7), "0", "1") == "6 0..1/2, 9 1/2..1"
+  expect shown(main.combine(second, add_or_100), "0", "1") == "6 0..1/2"
+}
+
 test "a meeting that isn't kept becomes a rest, and not the fallback" {
   lit = notes("a b").combine(sequence([note("red"), silence()]), plus, fallback: "white")
   expect shown(lit.keep(value => value != "a+red"), "0", "1") == "b+white 1/2..1"
