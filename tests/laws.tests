@@ -56,7 +56,9 @@ fn cut_to(events: [Event<Int>], span: Span) -> List<Event<Int>> {
   events.filter_map(event => Event { ..event, part: try event.part.overlap(span) })
 }
 
-fn in_any_order(events: [Event<Int>]) -> List<Text> { events.map(event => "{event}").sorted() }
+fn in_any_order<T: Owned + Copy + Shown>(events: [Event<T>]) -> List<Text> {
+  events.map(event => "{event}").sorted()
+}
 
 test "reversing twice restores the events" (seed: Int) {
   scale = each(Scale.all)
@@ -122,6 +124,36 @@ test "combining, masking and keeping never move, shorten or cut an event" (seed:
   expect combined.all(event => original.has(event)) and original.all(event => combined.has(event))
   expect main.mask(second).query(span).all(event => original.has(event))
   expect main.keep(value => value == 1).query(span) == original.filter(event => event.value == 1)
+}
+
+// The values that could be taken for "no fallback", beside one that couldn't.
+fn nested_optional(number: Int) -> Int?? {
+  nothing: Int? = none
+  match number.floor_mod(3) {
+    0 => none
+    1 => some(nothing)
+    else => some(some(number))
+  }
+}
+
+test "an event that meets nothing meets the fallback, whatever its value" (seed: Int) {
+  scale = each(Scale.all)
+  var rng = random.new(seed)
+  main = build(random_recipe(edit rng, scale))
+  second = build(random_second(edit rng, scale)).map(nested_optional)
+  span = random_span(edit rng, scale)
+
+  // A value that's written out takes its type from the parameter, so each one is written out here.
+  for (fallback, combined) in [
+    (nested_optional(0), main.combine(second, (own, met) => (own, met), fallback: none)),
+    (nested_optional(1), main.combine(second, (own, met) => (own, met), fallback: some(none))),
+    (nested_optional(2), main.combine(second, (own, met) => (own, met), fallback: 2)),
+  ] {
+    meetings = main.combine(second, (own, met) => (own, met))
+    others = main.opposite_mask(second).map(own => (own, fallback))
+    expect in_any_order(combined.query(span))
+      == in_any_order(meetings.query(span) + others.query(span))
+  }
 }
 
 test "a player's loop moves on, and gets each beginning once and in order" (seed: Int) {
