@@ -30,6 +30,7 @@ None.
 11. The package's own fraction arithmetic only divides by a denominator above zero.
 12. Every event in a batch is a beginning in my span, with its own value and full extent.
 13. A remainder lies inside my span and is shorter than it, so my loop always moves on.
+14. If I give a fallback, no event is dropped for meeting nothing, whatever the fallback's value.
 
 ## Other rules
 - An empty span has no events, even in the middle of one. A pattern of no items is silent.

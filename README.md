@@ -59,6 +59,7 @@ A `Pattern<T>` holds any value that can be copied and doesn't borrow, so use `Te
 | `p.map(change)` | p with other values |
 | `p.keep(passes)` | The events of p whose values pass a test. The others become rests |
 | `p.combine(second, join)` | `join(a, b)` in p's timing, for each b that an event a meets in `second` |
+| `p.combine_or(second, join, fallback)` | The same, but an event that meets nothing gives `join(a, fallback)` |
 | `p.mask(second)` | The events of p that meet anything in `second`, once each |
 | `p.opposite_mask(second)` | The events of p that meet nothing in `second` |
 
@@ -145,8 +146,9 @@ any type, and a later change in it never cuts the event.
   event that starts is met, and not the one that ends.
 - Combining with a chord gives several events, equal ones included. Those that start together are
   ordered by the main pattern's layers, and then by the second's.
-- `combine` drops an event that meets nothing, unless you give a value to stand in for the second's,
-  as in `melody.combine(accents, join, fallback: 60)`.
+- `combine` drops an event that meets nothing. `combine_or` takes a value to stand in for the second's,
+  and drops no event: `melody.combine_or(accents, join, fallback: 60)`. Any value that the second can
+  hold will do, so if it holds optionals you can write `fallback: none`.
 - `join` and `passes` may use local variables, and may fail. They're called while the pattern is
   built, even for values that never meet, and not at a query.
 
@@ -221,8 +223,9 @@ ends of an Int and beyond.
   allow. Both rely on that order. Its visible parts are cut no shorter than the remainder requires,
   and it looks no further ahead than "Playing in batches" says.
 - `steps`, `alternate` and `map` build the right pattern. Whatever they build is queried as above.
-- `keep` and `combine` give the right events and values, and never move, shorten or cut an event.
-  The proofs cover querying the pattern that they build, but not building it.
+- `keep`, `combine` and `combine_or` give the right events and values, and never move, shorten or cut
+  an event. With a fallback, whatever its value, no event is dropped. The proofs cover querying the
+  pattern that they build, but not building it.
 - `mask` and `opposite_mask` each keep the right events. The proofs cover meeting their copy of the
   second pattern, but not that the copy has the second's timing.
 - Without `including`, `every_nth` changes the last cycle of each period.

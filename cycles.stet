@@ -379,14 +379,35 @@ fn keep_rows(main: Pattern<Int>, is_kept: [Bool]) -> Pattern<Int> { main.keep(ro
 
 // Gives an event for each meeting of one of this pattern's events with one of `second`'s. An event
 // meets whatever is visible in `second` at the instant when its own full extent starts, and keeps
-// its own timing. If it meets nothing it's dropped, unless there's a `fallback` to meet instead.
+// its own timing. If it meets nothing it's dropped.
 //
 // `join` is called here, for each pair of values in the two descriptions, even if they never meet.
 pub fn Pattern.combine<T: Owned + Copy, U: Owned + Copy, V: Owned + Copy, E>(
   self,
   second: Pattern<U>,
   join: fn(T, U) -> V fails E,
-  fallback: U? = none,
+) -> Pattern<V> fails E {
+  @combined(second, join, none)
+}
+
+// Like `combine`, but an event that meets nothing meets `fallback` instead, so none is dropped.
+//
+// This isn't an optional argument of `combine`, because `second` may hold optionals, and then a
+// fallback of none couldn't be told from having no fallback.
+pub fn Pattern.combine_or<T: Owned + Copy, U: Owned + Copy, V: Owned + Copy, E>(
+  self,
+  second: Pattern<U>,
+  join: fn(T, U) -> V fails E,
+  fallback: U,
+) -> Pattern<V> fails E {
+  @combined(second, join, some(fallback))
+}
+
+fn Pattern.combined<T: Owned + Copy, U: Owned + Copy, V: Owned + Copy, E>(
+  self,
+  second: Pattern<U>,
+  join: fn(T, U) -> V fails E,
+  fallback: U?,
 ) -> Pattern<V> fails E {
   (main, own_values) = @numbered()
   (other, other_values) = second.numbered()

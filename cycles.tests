@@ -263,7 +263,7 @@ test "meetings are ordered by the main layers and then the second's, and equal o
 test "an event that meets nothing is dropped, unless there's a fallback" {
   colors = sequence([note("red"), silence()])
   expect shown(notes("a b c d").combine(colors, plus), "0", "1") == "a+red 0..1/4, b+red 1/4..1/2"
-  expect shown(notes("a b c d").combine(colors, plus, fallback: "white"), "0", "1")
+  expect shown(notes("a b c d").combine_or(colors, plus, fallback: "white"), "0", "1")
     == "a+red 0..1/4, b+red 1/4..1/2, c+white 1/2..3/4, d+white 3/4..1"
 }
 
@@ -271,13 +271,14 @@ fn add_or_100(own: Int, met: Int?) -> Text { "{own + (met else 100)}" }
 
 test "none is a fallback like any other, if the second pattern holds optionals" {
   (main, second) = (steps([1, 2]), sequence([repeat<Int?>(5), silence()]))
-  expect shown(main.combine(second, add_or_100, fallback: none), "0", "1") == "6 0..1/2, 102 1/2..1"
-  expect shown(main.combine(second, add_or_100, fallback: 7), "0", "1") == "6 0..1/2, 9 1/2..1"
+  expect shown(main.combine_or(second, add_or_100, fallback: none), "0", "1")
+    == "6 0..1/2, 102 1/2..1"
+  expect shown(main.combine_or(second, add_or_100, fallback: 7), "0", "1") == "6 0..1/2, 9 1/2..1"
   expect shown(main.combine(second, add_or_100), "0", "1") == "6 0..1/2"
 }
 
 test "a meeting that isn't kept becomes a rest, and not the fallback" {
-  lit = notes("a b").combine(sequence([note("red"), silence()]), plus, fallback: "white")
+  lit = notes("a b").combine_or(sequence([note("red"), silence()]), plus, fallback: "white")
   expect shown(lit.keep(value => value != "a+red"), "0", "1") == "b+white 1/2..1"
 }
 
@@ -310,9 +311,8 @@ test "values of any types are combined, by a function that may use local variabl
 }
 
 test "a value or a fallback that's none isn't taken for a rest" {
-  nothing: Int? = none
   second = sequence([steps<Int?>([7, none]), silence()])
-  met = notes("a b c d").combine(second, (_, number) => number, fallback: some(nothing))
+  met = notes("a b c d").combine_or(second, (_, number) => number, fallback: none)
   expect met.map(same => same).keep(_ => true).query(Span.cycle(0)).map(event => event.value)
     == [7, none, none, none]
 }

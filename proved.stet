@@ -230,8 +230,11 @@ pub fn look_up(pattern: Pattern<Int>, table: Map<Int, Int>) -> Pattern<Int> {
   pattern.map(value => table.get(value) else value)
 }
 
-pub fn accent(pattern: Pattern<Int>, second: Pattern<Int>, fallback: Int?) -> Pattern<Int> {
-  pattern.combine(second, (a, b) => max(a, b), fallback).keep(value => value > 0)
+pub fn accent(pattern: Pattern<Int>, second: Pattern<Int>, fallback: Int) -> Pattern<Int> {
+  pattern
+    .combine(second, (a, b) => max(a, b))
+    .combine_or(second, (a, b) => min(a, b), fallback)
+    .keep(value => value > 0)
 }
 
 pub fn next_batch(pattern: Pattern<Int>, span: Span, limit: Limit) -> Batch<Int> {

@@ -31,7 +31,8 @@ fn count_events<T: Owned + Copy>(value: T) -> Int {
     .late("1/8")
     .every_nth(3, usual => usual.reversed())
     .map(same => same)
-    .combine(pair, (own, _) => own, fallback: value)
+    .combine(pair, (own, _) => own)
+    .combine_or(pair, (own, _) => own, fallback: value)
     .mask(pair)
     .opposite_mask(pair.keep(_ => false))
   span = Span(Fraction(0), Fraction(1))

@@ -120,7 +120,7 @@ test "combining, masking and keeping never move, shorten or cut an event" (seed:
   second = build(random_second(edit rng, scale))
   span = random_span(edit rng, scale)
   original = main.query(span)
-  combined = main.combine(second, (own, _) => own, fallback: 0).query(span)
+  combined = main.combine_or(second, (own, _) => own, fallback: 0).query(span)
   expect combined.all(event => original.has(event)) and original.all(event => combined.has(event))
   expect main.mask(second).query(span).all(event => original.has(event))
   expect main.keep(value => value == 1).query(span) == original.filter(event => event.value == 1)
@@ -145,9 +145,9 @@ test "an event that meets nothing meets the fallback, whatever its value" (seed:
 
   // A value that's written out takes its type from the parameter, so each one is written out here.
   for (fallback, combined) in [
-    (nested_optional(0), main.combine(second, (own, met) => (own, met), fallback: none)),
-    (nested_optional(1), main.combine(second, (own, met) => (own, met), fallback: some(none))),
-    (nested_optional(2), main.combine(second, (own, met) => (own, met), fallback: 2)),
+    (nested_optional(0), main.combine_or(second, (own, met) => (own, met), fallback: none)),
+    (nested_optional(1), main.combine_or(second, (own, met) => (own, met), fallback: some(none))),
+    (nested_optional(2), main.combine_or(second, (own, met) => (own, met), fallback: 2)),
   ] {
     meetings = main.combine(second, (own, met) => (own, met))
     others = main.opposite_mask(second).map(own => (own, fallback))

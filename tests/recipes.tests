@@ -163,8 +163,9 @@ pub fn build(recipe: Recipe) -> Pattern<Int> {
     :kept(parity, inner) => build(inner).keep(value => value.floor_mod(2) == parity)
     :masked(main, second) => build(main).mask(build(second))
     :opposite_masked(main, second) => build(main).opposite_mask(build(second))
-    :combined(main, second, fallback) =>
-      build(main).combine(build(second), (a, b) => 3 * a + b, fallback)
+    :combined(main, second, none) => build(main).combine(build(second), (a, b) => 3 * a + b)
+    :combined(main, second, some(fallback)) =>
+      build(main).combine_or(build(second), (a, b) => 3 * a + b, fallback)
     :varied(period, including, changed, usual) =>
       build(usual).every_nth(period, _ => build(changed), including)
   }

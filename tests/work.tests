@@ -96,7 +96,7 @@ test "a part of a main pattern is skipped if none of its meetings has a value le
   twice = main
     .combine(cycles.steps([10, 20]), (a, b) => a + b)
     .mask(main)
-    .combine(cycles.repeat(5), (a, b) => a + b, fallback: 0)
+    .combine_or(cycles.repeat(5), (a, b) => a + b, fallback: 0)
   expect twice.keep(value => value > 100).query(Span.cycle(0)).map(event => event.value) == [115]
 }
 
