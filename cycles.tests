@@ -67,6 +67,12 @@ test "weights divide a cycle unequally" {
   expect shown(swing, "1", "2") == "a 1..5/3, b 5/3..11/6, c 11/6..23/12, d 23/12..2"
 }
 
+test "weights that change the tempo gradually give exact times" {
+  rising = weighted(List.filled_by(3, i => (Positive(Fraction(6000, 6000 + i)), note("{i}"))))
+  expect shown(rising, "0", "1")
+    == "0 0..18009001/54018001, 1 18009001/54018001..36015001/54018001, 2 36015001/54018001..1"
+}
+
 test "alternatives take a cycle each, and a nested one moves on only in its own turn" {
   turns = alternate([note("a"), alternate([note("b"), note("c")])])
   expect shown(turns, "-1", "4") == "c -1..0, a 0..1, b 1..2, a 2..3, c 3..4"

@@ -1,9 +1,18 @@
 // Runs long queries, long sequences and deep nesting through a real build.
 
-import cycles { Fraction, Span }
+import cycles { Fraction, Pattern, Positive, Span }
+import tasks
 
 fn ensure(is_true: Bool, what: Str) {
   if not is_true { panic("wrong answer for {what}") }
+}
+
+fn ensure_within(limits: tasks.Limits, what: Str, is_right: fn() -> Bool) {
+  answer = tasks.isolated(limits: limits, is_right) catch tasks.StopReport(report) {
+    panic("{what} was stopped: {report}")
+  }
+
+  ensure(answer, what)
 }
 
 fn long_query() {
@@ -88,6 +97,27 @@ fn large_batch() {
   ensure(batch.events.size == 500_000 and batch.remainder == Span("100000", end), "a large batch")
 }
 
+fn rising_tempo(notes: Size) -> Pattern<Int> {
+  cycles.weighted(
+    List.filled_by(notes, i => (Positive(Fraction(6000, 6000 + i)), cycles.repeat(i)))
+  )
+}
+
+fn gradual_tempo_change() {
+  ensure_within(tasks.Limits { cpu: :total(6s) }, "a gradual tempo change", () => {
+    events = rising_tempo(2000).query(Span.cycle(0))
+    var reached = Fraction(0)
+    for i, event in events {
+      if event.value != i or event.whole.start != reached { return false }
+      reached = event.whole.end
+    }
+
+    events.size == 2000
+      and reached == Fraction(1)
+      and Span("0.9995654697", "0.9995654698").has(events[1999].whole.start)
+  })
+}
+
 fn main() {
   long_query()
   hour_of_frames()
@@ -97,4 +127,5 @@ fn main() {
   long_second()
   long_piece_in_batches()
   large_batch()
+  gradual_tempo_change()
 }
