@@ -35,10 +35,34 @@ pub fn Fraction.add(self, other: Fraction) -> Fraction {
     rational.sum_is(@value(), other.value(), result.value())
   }
 
-  reduced(
-    @numerator.mul(other.denominator).add(other.numerator.mul(@denominator)),
-    @denominator.mul(other.denominator),
+  if @short_terms() is some((a, b)) and other.short_terms() is some((c, d)) {
+    return from_short(a * d + c * b, b * d)
+  }
+
+  @long_sum(other)
+}
+
+// Reducing long terms takes time by the square of their length. Only the factor that the two
+// denominators share can cancel, so the sum is reduced by just that. It's short if either one is.
+fn Fraction.long_sum(self, other: Fraction) -> Fraction {
+  claim result.is_ratio(
+    @top() * other.bottom() + other.top() * @bottom(),
+    @bottom() * other.bottom(),
   )
+
+  (own, others, shared) = integer.lowest_terms(@denominator, other.denominator)
+  sum = @numerator.mul(others).add(other.numerator.mul(own))
+  (numerator, left, canceled) = integer.lowest_terms(sum, shared)
+  proof divisors.sum_is_lowest(
+    @top(),
+    own.value(),
+    other.top(),
+    others.value(),
+    numerator.value(),
+    left.value(),
+    canceled.value(),
+  )
+  Fraction { numerator, denominator: own.mul(others).mul(left) }
 }
 
 pub fn Fraction.sub(self, other: Fraction) -> Fraction {
@@ -66,7 +90,28 @@ pub fn Fraction.mul(self, other: Fraction) -> Fraction {
     rational.product_is(@value(), other.value(), result.value())
   }
 
-  reduced(@numerator.mul(other.numerator), @denominator.mul(other.denominator))
+  if @short_terms() is some((a, b)) and other.short_terms() is some((c, d)) {
+    return from_short(a * c, b * d)
+  }
+
+  @long_product(other)
+}
+
+// Each numerator is reduced by the other's denominator first, which is quick if either is short.
+fn Fraction.long_product(self, other: Fraction) -> Fraction {
+  claim result.is_ratio(@top() * other.top(), @bottom() * other.bottom())
+
+  (a, d, first) = integer.lowest_terms(@numerator, other.denominator)
+  (c, b, second) = integer.lowest_terms(other.numerator, @denominator)
+  proof divisors.product_is_lowest(
+    a.value(),
+    b.value(),
+    c.value(),
+    d.value(),
+    first.value(),
+    second.value(),
+  )
+  Fraction { numerator: a.mul(c), denominator: b.mul(d) }
 }
 
 pub fn Fraction.div(self, divisor: Fraction) -> Fraction {
@@ -76,7 +121,21 @@ pub fn Fraction.div(self, divisor: Fraction) -> Fraction {
     rational.quotient_is(@value(), divisor.value(), result.value())
   }
 
-  reduced(@numerator.mul(divisor.denominator), @denominator.mul(divisor.numerator))
+  @mul(divisor.inverse())
+}
+
+fn Fraction.inverse(self) -> Fraction {
+  proved require @top() != 0
+  claim result.is_ratio(@bottom(), @top())
+
+  proof divisors.is_symmetric(@top(), @bottom())
+  proof divisors.ignores_signs(-@bottom(), -@top())
+  proof divisors.ignores_signs(@bottom(), @top())
+  if @is_positive() {
+    Fraction { numerator: @denominator, denominator: @numerator }
+  } else {
+    Fraction { numerator: @denominator.neg(), denominator: @numerator.neg() }
+  }
 }
 
 // Rounds down to a whole number. For a time, that's the cycle that it's in.
@@ -103,6 +162,7 @@ pub fn Fraction.is_positive(self) -> Bool {
 pub fn Fraction.is_before(self, other: Fraction) -> Bool {
   claim result == is_less(self, other)
 
+  if @short_terms() is some((a, b)) and other.short_terms() is some((c, d)) { return a * d < c * b }
   @numerator.mul(other.denominator).is_below(other.numerator.mul(@denominator))
 }
 
@@ -162,13 +222,35 @@ fn reduced(numerator: Integer, denominator: Integer) -> Fraction {
   proved require denominator.value() != 0
   claim result.is_ratio(numerator.value(), denominator.value())
 
-  (top, bottom) = if denominator.sign() > 0 {
+  (top, bottom, _) = if denominator.sign() > 0 {
     integer.lowest_terms(numerator, denominator)
   } else {
     integer.lowest_terms(numerator.neg(), denominator.neg())
   }
 
   Fraction { numerator: top, denominator: bottom }
+}
+
+// Nearly all terms are this short, and can be multiplied and added as Ints.
+type Short = Int where -(1 << 31) < it < 1 << 31
+
+inline fn Fraction.short_terms(self) -> (Short, Short)? {
+  claim if result is some((top, bottom)) { top == @top() and bottom == @bottom() }
+
+  (try Short.of(try @numerator.to_int()), try Short.of(try @denominator.to_int()))
+}
+
+fn from_short(top: Int, bottom: Int) -> Fraction {
+  proved require top > Int.min_value() and bottom > 0
+  claim result.is_ratio(top, bottom)
+
+  proof divisors.leaves_lowest_terms(top, bottom)
+  common = if bottom == 1 { 1 } else { divisors.of_small(top, bottom) }
+  if common == 1 {
+    return Fraction { numerator: Integer(top), denominator: Integer(bottom) }
+  }
+
+  Fraction { numerator: Integer(top / common), denominator: Integer(bottom / common) }
 }
 
 // The claims are written in these terms, whose numbers have no limit.

@@ -33,6 +33,21 @@ test "equal values are ==, however they were reached" (a: Int, b: Nonzero, c: No
   expect x.is_before(y) == y.sub(x).is_positive()
 }
 
+test "short and long terms give the same answers as multiplying out and reducing" {
+  edge = 1 << 31
+  terms = [-edge, 1 - edge, -6, 1, edge - 2, edge - 1, edge, 6 * edge, Int.min_value()]
+  fractions = terms.flat_map(top => terms.map(bottom => Fraction(top, bottom)))
+  for x in fractions {
+    for y in fractions {
+      (a, b, c, d) = (x.numerator, x.denominator, y.numerator, y.denominator)
+      expect x.add(y) == reduced(a.mul(d).add(c.mul(b)), b.mul(d))
+      expect x.mul(y) == reduced(a.mul(c), b.mul(d))
+      expect x.div(y) == reduced(a.mul(d), b.mul(c))
+      expect x.is_before(y) == a.mul(d).is_below(c.mul(b))
+    }
+  }
+}
+
 test "whole numbers, ratios and decimals are read exactly" {
   expect Fraction.parse("3") == Fraction(3)
   expect Fraction.parse("-6/8") == Fraction(-3, 4)

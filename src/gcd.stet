@@ -124,7 +124,7 @@ proof fn step_loses_no_divisor(a: Int, b: Int, times: Int) {
   }
 }
 
-proof fn is_symmetric(a: Int, b: Int) { claim gcd(a, b) == gcd(b, a) }
+pub proof fn is_symmetric(a: Int, b: Int) { claim gcd(a, b) == gcd(b, a) }
 
 // A number has only one pair of lowest terms.
 pub proof fn lowest_terms_are_unique(a: Int, b: Int, c: Int, d: Int) {
@@ -145,4 +145,86 @@ pub proof fn leaves_lowest_terms(a: Int, b: Int) {
 
   divides_both(a, b)
   scales(a / common, b / common, common)
+}
+
+// A number that shares no factor with a product shares none with its parts.
+proof fn part_shares_none(a: Int, b: Int, c: Int) {
+  require gcd(a, b * c) == 1
+  claim gcd(a, b) == 1
+
+  common = gcd(a, b)
+  divides_both(a, b)
+  if common > 0 { scales(a / common, b / common * c, common) }
+}
+
+// And one that shares none with the parts shares none with their product.
+proof fn product_shares_none(a: Int, b: Int, c: Int) {
+  require gcd(a, b) == 1, gcd(a, c) == 1
+  claim gcd(a, b * c) == 1
+
+  (common, size) = (gcd(a, b * c), magnitude(c))
+  ignores_signs(a, c)
+  ignores_signs(a, size)
+  ignores_signs(a, b * c)
+  ignores_signs(a, b * size)
+  divides_both(a, b * size)
+
+  // It divides both a * c and b * c, and so it divides c.
+  if common > 0 and size > 0 {
+    scales(a, b, size)
+    scales(a / common * size, b * size / common, common)
+    scales(a / common, gcd(a / common * size, b * size / common), common)
+  }
+}
+
+// The product of (a * first) / (b * second) and (c * second) / (d * first).
+pub proof fn product_is_lowest(a: Int, b: Int, c: Int, d: Int, first: Int, second: Int) {
+  require b > 0, d > 0, gcd(a, d) == 1, gcd(c, b) == 1
+  require gcd(a * first, b * second) == 1, gcd(c * second, d * first) == 1
+  claim gcd(a * c, b * d) == 1
+
+  parts_share_none(a, first, b, second)
+  parts_share_none(c, second, d, first)
+  product_shares_none(a, b, d)
+  product_shares_none(c, b, d)
+  is_symmetric(a, b * d)
+  is_symmetric(c, b * d)
+  product_shares_none(b * d, a, c)
+  is_symmetric(a * c, b * d)
+}
+
+proof fn parts_share_none(a: Int, b: Int, c: Int, d: Int) {
+  require gcd(a * b, c * d) == 1
+  claim gcd(a, c) == 1
+
+  part_shares_none(a * b, c, d)
+  is_symmetric(a * b, c)
+  part_shares_none(c, a, b)
+  is_symmetric(a, c)
+}
+
+// The sum of a / (b * shared) and c / (d * shared), where shared is left * canceled.
+pub proof fn sum_is_lowest(a: Int, b: Int, c: Int, d: Int, top: Int, left: Int, canceled: Int) {
+  require b > 0, d > 0, left > 0, gcd(b, d) == 1, gcd(top, left) == 1
+  require gcd(a, b * (left * canceled)) == 1, gcd(c, d * (left * canceled)) == 1
+  require top * canceled == a * d + c * b
+  claim gcd(top, b * d * left) == 1
+
+  is_symmetric(b, d)
+  sum_shares_none(a, b, c, d, left * canceled)
+  sum_shares_none(c, d, a, b, left * canceled)
+  parts_share_none(top, canceled, b, 1)
+  parts_share_none(top, canceled, d, 1)
+  product_shares_none(top, b, d)
+  product_shares_none(top, b * d, left)
+}
+
+proof fn sum_shares_none(a: Int, b: Int, c: Int, d: Int, shared: Int) {
+  require gcd(a, b * shared) == 1, gcd(b, d) == 1
+  claim gcd(a * d + c * b, b) == 1
+
+  part_shares_none(a, b, shared)
+  is_symmetric(a, b)
+  product_shares_none(b, a, d)
+  survives_a_step(a * d + c * b, b, c)
 }

@@ -97,21 +97,27 @@ internal fn Integer.floor_div(self, divisor: Integer) -> Integer {
   Integer.from_big(division.quotient)
 }
 
-// Divides a numerator and a denominator by their greatest common factor.
-internal fn lowest_terms(top: Integer, bottom: Integer) -> (Integer, Integer) {
+// Divides a numerator and a denominator by their greatest common factor, which is returned last.
+internal fn lowest_terms(top: Integer, bottom: Integer) -> (Integer, Integer, Integer) {
   proved require bottom.value() > 0
   claim result.1.value() > 0 and result.0.value() * bottom.value() == top.value() * result.1.value()
-  claim gcd(result.0.value(), result.1.value()) == 1
+  claim result.0.value() * result.2.value() == top.value()
+    and result.1.value() * result.2.value() == bottom.value()
+  claim result.2.value() > 0 and gcd(result.0.value(), result.1.value()) == 1
 
   proof divisors.leaves_lowest_terms(top.value(), bottom.value())
   if top.form is :small(a) and bottom.form is :small(b) and a > Int.min_value() {
     common = divisors.of_small(a, b)
-    return (Integer(a / common), Integer(b / common))
+    return (Integer(a / common), Integer(b / common), Integer(common))
   }
 
   (large_top, large_bottom) = (top.to_big(), bottom.to_big())
   common = divisors.of_large(large_top, large_bottom)
-  (exact_quotient(large_top, common), exact_quotient(large_bottom, common))
+  (
+    exact_quotient(large_top, common),
+    exact_quotient(large_bottom, common),
+    Integer.from_big(common),
+  )
 }
 
 fn exact_quotient(multiple: big.Integer, factor: big.Integer) -> Integer {
