@@ -78,6 +78,14 @@ one long event takes time and memory for each slot that it shows in.
 A million events take about a second and 300 MB, so play a long timeline in batches.
 Patterns can nest some tens of thousands deep before the stack runs out.
 
+**Long fractions slow a query,** and building too, by up to the square of their length. Times are never
+rounded, so they're long wherever many unlike denominators come together: in a `weighted` whose
+weights all have different ones, in a chain of unlike speeds or shifts, or in a decimal with many
+places. In a gradual tempo change, where note i has the weight 6000/(6000 + i), every time has
+thousands of digits. Building 2,000 such notes and querying a cycle takes under a second, and 10,000
+take about 15 s and 350 MB. It's several times that if the items are patterns such as chords, and not
+plain `repeat`s. Weights that are whole numbers, such as lengths in microseconds, keep times short.
+
 `map` copies a part once for each place that uses it, so its time and memory can double with each
 `every_nth` in a chain, or each `sequence([p, p])`. Twenty in a row take about 700 MB. Map first
 where you can. That doesn't help a chain of variations that each call `map`.

@@ -69,12 +69,6 @@ type Slot<T: Owned + Copy> {
   voices_before: Integer,
 }
 
-fn Slot.end(self) -> Fraction {
-  claim result.value() == @limit()
-
-  @start.add(@share)
-}
-
 // Time is cut into rounds of `period` cycles, one of which starts at the cycle `start`. Each round
 // has one cycle of `changed`, and then goes on with `usual`.
 type Variation<T: Owned + Copy> {
@@ -178,7 +172,7 @@ pub fn weighted<T: Owned + Copy>(items: [(Positive, Pattern<T>)]) -> Pattern<T> 
 
     proof rational.distributes(total_weight(items[..at]), weight.value(), total.value().inverse())
     slot = Slot { start, share: weight.div(total), item, voices_before }
-    start = slot.end()
+    start = start.add(slot.share)
     voices_before = voices_before.add(item.voices)
     slots.push(slot)
   }

@@ -116,7 +116,11 @@ pub fn Grid.cycles(self, times: Span) -> Cycles {
 
 // The number of the cycle that's playing just after a time.
 pub fn Grid.cycle_at(self, time: Fraction) -> Fraction {
+  claim result.is_whole()
+
   cycle = @position_at(time).floor()
+  proof rational.whole_numbers(1, -1)
+  proof rational.whole_numbers(cycle.top(), -1)
   if @is_past(time, cycle) { cycle } else { cycle.sub(Fraction(1)) }
 }
 

@@ -40,8 +40,8 @@ fn Pattern.first_step(self, grid: Grid, window: Span) -> Span {
 
   cycle = grid.cycle_at(window.start)
   :divided(slots) = @node else return cut_short(window, grid.cycle_times(cycle).end)
-  at = slots.partition_point(slot => grid.is_past(window.start, cycle.add(slot.end())))
-  cut_short(window, grid.times(cycle.add(slots[at].start), cycle.add(slots[at].end())).end)
+  at = slots.partition_point(slot => grid.is_past(window.start, cycle.add(slot.start))) - 1
+  cut_short(window, slot_times(slots, at, grid, cycle).end)
 }
 
 fn cut_short(window: Span, limit: Fraction) -> Span {

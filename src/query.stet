@@ -60,15 +60,24 @@ fn Search.collect_repeats(edit self, value: T, voice: Integer, grid: Grid, windo
 
     proof cycle_lies_at<T>(grid.value(), cycle.top())
     whole = grid.cycle_times(cycle)
-    if whole.overlap(window) is some(part) {
-      piece = Piece { voice: copy voice, event: Event { value, whole, part } }
-
-      // A user's proof needs this step if T is ().
-      spec only = Voice { number: voice.value(), value: piece.event.value }
-      prove @pattern.has_voice(only.number, only.value)
-      @add(piece)
-    }
+    if whole.overlap(window) is some(part) { @add_event(voice, Event { value, whole, part }) }
   }
+}
+
+fn Search.add_event(edit self, voice: Integer, take event: Event<T>) {
+  proved require event.is_visible_in(@span)
+  proved require @numbers(voice, (at, own) => at == 0 and identical(event.value, own))
+  claim @carries_on(old self)
+  claim every sound: Sound<T> {
+    @count(sound) == (old self).count(sound) + Int((old event).shows(sound))
+  }
+
+  piece = Piece { voice: copy voice, event }
+
+  // A user's proof needs this step if T is ().
+  spec only = Voice { number: voice.value(), value: piece.event.value }
+  prove @pattern.has_voice(only.number, only.value)
+  @add(piece)
 }
 
 fn Search.add(edit self, take piece: Piece<T>) {
@@ -151,18 +160,58 @@ fn Search.collect_slots(edit self, slots: [Slot<T>], voice: Integer, grid: Grid,
         sound => slots_play(slots[first..at], cycle.top(), sound),
       )
 
-      slot = slots[at]
       proof one_more_slot(slots, first, at, cycle.top())
-      item_grid = grid.nest(slot.grid(cycle))
-      proof cycle_lies_at<T>(item_grid.value(), cycle.top())
-      proof nesting_locates_twice<T>(grid.value(), slot.timing(cycle.top()))
-      if item_grid.cycle_times(cycle).overlap(window) is some(visible) {
-        @collect(slot.item, voice.add(slot.voices_before), item_grid, visible)
-      }
+      @collect_slot(slots, at, cycle, voice.add(slots[at].voices_before), grid, window)
     }
 
     proof other_slots_are_silent(slots, first, limit, cycle.top(), grid.value(), window.value())
   }
+}
+
+fn Search.collect_slot(
+  edit self,
+  slots: [Slot<T>],
+  at: Size,
+  cycle: Fraction,
+  voice: Integer,
+  grid: Grid,
+  window: Span,
+) {
+  proved require window.is_inside(@span) and fill_a_cycle(slots) and at < slots.size
+  proved require cycle.is_whole()
+  proved require @numbers(voice, (number, value) => slots[at].item.has_voice(number, value))
+  claim @has_added(old self, grid, window, sound => slots[at].plays(cycle.top(), sound))
+
+  slot = slots[at]
+  proof cycle_lies_at<T>(grid.value().nest(slot.timing(cycle.top())), cycle.top())
+  proof nesting_locates_twice<T>(grid.value(), slot.timing(cycle.top()))
+  whole = slot_times(slots, at, grid, cycle)
+  part = whole.overlap(window) else return
+
+  // A plain value fills its slot. If the share is long, its grid would be most of the work.
+  if slot.item.node is :repeated(value) {
+    @add_event(voice, Event { value, whole, part })
+  } else {
+    @collect(slot.item, voice, grid.nest(slot.grid(cycle)), part)
+  }
+}
+
+// The time that a slot takes up in one cycle.
+fn slot_times<T: Owned + Copy>(slots: [Slot<T>], at: Size, grid: Grid, cycle: Fraction) -> Span {
+  proved require fill_a_cycle(slots) and at < slots.size and cycle.is_whole()
+  claim result.value()
+    == grid.value().nest(slots[at].timing(cycle.top())).times(whole_cycle(cycle.top()))
+
+  proof slot_lies_between_its_ends(slots[at], cycle.top(), grid.value())
+  grid.times(slots[at].start.add(cycle), slot_end(slots, at).add(cycle))
+}
+
+// This is looked up, since adding a long share to a long start is slow.
+fn slot_end<T: Owned + Copy>(slots: [Slot<T>], at: Size) -> Fraction {
+  proved require fill_a_cycle(slots) and at < slots.size
+  claim result.value() == slots[at].limit()
+
+  if slots.get(at + 1) is some(next) { next.start } else { Fraction(1) }
 }
 
 // In cycle n, the slot holds the item's own cycle n.
@@ -189,7 +238,7 @@ fn slots_touching<T: Owned + Copy>(slots: [Slot<T>], from: Fraction, to: Fractio
     invariant every i in high..slots.size { from.value().is_below(slots[i].limit()) }
 
     middle = (first + high) / 2
-    if from.is_before(slots[middle].end()) { high = middle } else { first = middle + 1 }
+    if from.is_before(slot_end(slots, middle)) { high = middle } else { first = middle + 1 }
   }
 
   var limit = first

@@ -158,13 +158,12 @@ proof fn cycle_lies_at<T: Owned + Copy>(timing: Timing, cycle: Int) {
   }
 }
 
-// The item's cycle lies exactly on the slot.
-proof fn slot_holds_its_cycle<T: Owned + Copy>(slot: Slot<T>, cycle: Int, instant: Instant) {
-  spec n = whole(cycle)
-  claim (slot.timing(cycle).locate(instant).cycle() == cycle)
-    == (instant.is_past(slot.start.value().plus(n)) and not instant.is_past(slot.limit().plus(n)))
+proof fn slot_has_two_ends<T: Owned + Copy>(slot: Slot<T>, cycle: Int) {
+  spec (n, timing) = (whole(cycle), slot.timing(cycle))
+  claim timing.time_at(n) == slot.start.value().plus(n)
+  claim timing.time_at(whole(cycle + 1)) == slot.limit().plus(n)
 
-  (timing, start, share) = (slot.timing(cycle), slot.start.value(), slot.share.value())
+  (start, share) = (slot.start.value(), slot.share.value())
   prove timing.time_at(n) == start.plus(n) by {
     unfold timing.time_at(n)
     rational.minus_undoes_plus(n.plus(start), n.times(share))
@@ -179,7 +178,26 @@ proof fn slot_holds_its_cycle<T: Owned + Copy>(slot: Slot<T>, cycle: Int, instan
     rational.sum_regroups(start, share, n)
     rational.commutes(n, share)
   }
+}
 
+proof fn slot_lies_between_its_ends<T: Owned + Copy>(slot: Slot<T>, cycle: Int, outer: Timing) {
+  spec n = whole(cycle)
+  claim outer.nest(slot.timing(cycle)).times(whole_cycle(cycle))
+    == outer.times(timeline.between(slot.start.value().plus(n), slot.limit().plus(n)))
+
+  slot_has_two_ends(slot, cycle)
+  outer.nests_time(slot.timing(cycle), n)
+  outer.nests_time(slot.timing(cycle), whole(cycle + 1))
+}
+
+// The item's cycle lies exactly on the slot.
+proof fn slot_holds_its_cycle<T: Owned + Copy>(slot: Slot<T>, cycle: Int, instant: Instant) {
+  spec n = whole(cycle)
+  claim (slot.timing(cycle).locate(instant).cycle() == cycle)
+    == (instant.is_past(slot.start.value().plus(n)) and not instant.is_past(slot.limit().plus(n)))
+
+  timing = slot.timing(cycle)
+  slot_has_two_ends(slot, cycle)
   timing.locates_past(instant, n)
   timing.locates_past(instant, whole(cycle + 1))
   timeline.is_in_one_cycle(timing.locate(instant), cycle)
