@@ -64,10 +64,19 @@ fn count_events<T: Owned + Copy>(value: T) -> Int {
   tune.beginnings(span).size + tune.batch(span, 1).events.size
 }
 
+// This reaches the rest.
+fn describe(text: Str) -> Text {
+  time = Fraction.parse(text) else return ""
+  span = Span.between(time.floor().neg(), time.add(time).sub("1").mul(time).div("3"))
+  both = span.overlap(Span.cycle(0)) else return "{span.duration()} {span.has(time)}"
+  "{both} {time.terms()} {time.to_int() else 0} {time.to_float() else 0.0} {time.is_zero()}"
+}
+
 // A bare rhythm, an animation, and a pattern of patterns.
 fn main() {
   counts = [count_events(()), count_events(Move { ease: linear }), count_events(cycles.repeat(1))]
   Console.print("{counts} {cycles.repeat(1).query(Span.cycle(0))}")
+  for text in Env.args() { Console.print(describe("{text}")) }
 }
 END
 
@@ -75,6 +84,18 @@ END
 # package's, then no type can make it fail.
 release_proving "has no proved claims"
 test "$(out/main)" = "[3, 3, 3] [1 0..1]"
+
+# That goes for a user who has other claims too, whatever they call.
+cat >> src/main.stet <<'END'
+
+fn volume(n: Int) -> Int {
+  claim 0 <= result <= 127
+
+  n.clamp(0, 127)
+}
+END
+
+release_proving "proved 1 claim "
 
 # Any claim on a function that queries makes the release prove the package's claims again, for the
 # user's types. That takes over a minute, so it's left to slow/release_with_claim.sh.
