@@ -1,7 +1,10 @@
 # Notes
 
 ## Open questions about the spec
-None.
+1. **Is it all right that any claim of mine costs my release the package's proofs (rule 7)?** Stet
+   proves a package's claims about its types as soon as a program has anything to prove. The package
+   could only avoid that by giving those up, such as that every fraction is in lowest terms, and
+   nearly all of its other proofs rest on them. So they stay.
 
 ## Rules that must always hold
 1. However I cut time into adjoining queries, I get the same beginnings: none lost, none doubled.
@@ -22,8 +25,11 @@ None.
    - The one exception: for each main event of a combination or a mask that touches my span, the
      second pattern may be asked about the instant at which that event starts. Nothing works through
      the time in between, or the second's other events, however fast it runs.
-7. Unless my own proofs rely on the package's claims, my release has none of them to prove, so no
-   type of value can stop it.
+7. If my program has nothing to prove, my release proves none of the package's claims, so no type of
+   value can stop it. If it has any `claim`, `proved require`, `prove` or `invariant`, however
+   unrelated, my release also proves the package's claims about its types and its `proved require`s,
+   and all that those rest on, in the code that I reach. A `tested claim`, a `require` or a `where`
+   doesn't count. It costs about 20 s for one type of value, and about 30 s for each further one.
 8. An event's value, and whether it's there at all, never depend on which span touching it I ask about.
 9. A mask and its opposite together give exactly the original events: none lost, none doubled.
 10. Combining, masking and keeping never move, shorten or cut an event.

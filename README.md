@@ -177,9 +177,16 @@ The proofs are for patterns of Int, at times of any size, and for calls that ret
 claims of std and big as given. src/meaning.stet defines what a pattern plays, one instant at a
 time, and proved.stet has the laws about several calls.
 
-Your release normally doesn't repeat these proofs. But if a proof of yours relies on them, as when you
-put a claim on a function that queries a pattern, they're proved again for your type of value, and
-that may fail. slow/release_with_claim.sh tries `()`, a stored function and a pattern.
+**Any claim in your program makes your release repeat some of these proofs,** even one that has
+nothing to do with patterns. So does a `proved require`, a `prove` or an `invariant`. If you have none
+of those, it repeats none, and a `tested claim`, a `require` or a `where` doesn't count.
+- Stet then proves the package's claims about its types and its `proved require`s, and all that those
+  rest on, in the code that your program reaches. The package could only prevent that by giving up
+  those proofs. The release's count of claims may leave them out, and say that it proved just yours.
+- On four cores, that adds about 20 s to a first release that plays one type of value, and about 30 s
+  for each further type. Later releases on that machine reuse the proofs.
+- They're proved for your type of value, and that may fail, which stops the release.
+  slow/release_with_claim.sh tries `()`, a stored function and a pattern.
 
 The order of events, a batch's size and the time that a call takes aren't proved. "Only tested", below,
 has the full list.

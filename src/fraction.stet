@@ -241,7 +241,7 @@ inline fn Fraction.short_terms(self) -> (Short, Short)? {
 }
 
 fn from_short(top: Int, bottom: Int) -> Fraction {
-  proved require top > Int.min_value() and bottom > 0
+  proved require top > -(1 << 63) and bottom > 0
   claim result.is_ratio(top, bottom)
 
   proof divisors.leaves_lowest_terms(top, bottom)

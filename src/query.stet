@@ -334,7 +334,7 @@ fn Search.into_events(take self) -> List<Event<T>> {
 
 fn lengthen<T: Owned + Copy>(edit events: List<Event<T>>, at: Size, next: Event<T>) {
   proved require at < events.size
-  proved require next.continues(events[at]) and identical(next.value, events[at].value)
+  proved require next.follows_on(events[at]) and identical(next.value, events[at].value)
   claim events.size == old events.size
   claim identical(events, (old events).with_item_at(at, Event {
     ..old events[at],
@@ -355,8 +355,7 @@ fn lengthen<T: Owned + Copy>(edit events: List<Event<T>>, at: Size, next: Event<
 }
 
 fn Event.continues(self, earlier: Event<T>) -> Bool {
-  claim result
-    == (@whole.value() == earlier.whole.value() and @part.start.value() == earlier.part.end.value())
+  claim result == @follows_on(earlier)
 
   proof @whole.start.equals_by_value(earlier.whole.start)
   proof @whole.end.equals_by_value(earlier.whole.end)

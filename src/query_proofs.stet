@@ -6,6 +6,10 @@ spec fn Piece.is_from(self, pattern: Pattern<T>, span: Span) -> Bool {
   @event.is_visible_in(span) and pattern.has_voice(@voice.value(), @event.value)
 }
 
+spec fn Event.follows_on(self, earlier: Event<T>) -> Bool {
+  @whole.value() == earlier.whole.value() and @part.start.value() == earlier.part.end.value()
+}
+
 spec fn Search.carries_on(self, earlier: Search<T>) -> Bool {
   @span == earlier.span and @reach == earlier.reach and identical(@pattern, earlier.pattern)
 }

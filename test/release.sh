@@ -12,31 +12,6 @@ stet new user tool empty
 cd user
 stet add "$package" local/cycles
 
-# Releases src/main.stet, and expects its report to start by saying this of how much it proved.
-release_proving() {
-  stet release
-  head -n 1 out/main.report | grep "$1"
-}
-
-cat > src/main.stet <<'END'
-import local/cycles { Span }
-
-fn volume(n: Int) -> Int {
-  claim 0 <= result <= 127
-
-  n.clamp(0, 127)
-}
-
-fn show() { Console.print("{cycles.steps([1, 2]).query(Span.cycle(0))}") }
-
-fn main() {
-  show()
-  Console.print("{volume(Env.args().size)}")
-}
-END
-
-release_proving "proved 1 claim "
-
 cat > src/main.stet <<'END'
 import local/cycles { Fraction, Positive, Span }
 
@@ -80,25 +55,16 @@ fn main() {
 }
 END
 
-# A proof can fail for one type and pass for another. If the release proves nothing of the
-# package's, then no type can make it fail.
-release_proving "has no proved claims"
+stet release
 test "$(out/main)" = "[3, 3, 3] [1 0..1]"
 
-# That goes for a user who has other claims too, whatever they call.
-cat >> src/main.stet <<'END'
+# A proof can fail for one type and pass for another. If the release proves nothing, then no type
+# can make it fail. Its report starts by saying how much it proved.
+head -n 1 out/main.report | grep "has no proved claims"
 
-fn volume(n: Int) -> Int {
-  claim 0 <= result <= 127
-
-  n.clamp(0, 127)
-}
-END
-
-release_proving "proved 1 claim "
-
-# Any claim on a function that queries makes the release prove the package's claims again, for the
-# user's types. That takes over a minute, so it's left to slow/release_with_claim.sh.
+# Any claim of the user's makes the release prove some of the package's again, for the user's types,
+# and one on a function that queries makes it prove the most. That takes over a minute, so it's left
+# to slow/release_with_claim.sh.
 [ "${1:-}" = --with-claim ] || exit 0
 awk '{ print } /^fn count_events/ { print "  claim result >= 0\n" }' src/main.stet > claimed
 mv claimed src/main.stet
