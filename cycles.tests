@@ -377,6 +377,11 @@ test "a batch of very long events comes at once" {
       + " then 3000000000000..5000000000000"
 }
 
+test "a batch of very short events comes at once" {
+  expect batched(note("x").fast(trillion), "0", "1", 2)
+    == "[x 0..1/1000000000000, x 1/1000000000000..1/500000000000] then 1/500000000000..1"
+}
+
 test "silence and an empty span give an empty batch, and no remainder" {
   expect batched(silence(), "0", trillion, 1) == "[]"
   expect batched(notes("a b c"), "1/2", "1/2", 1) == "[]"
@@ -400,4 +405,10 @@ test "a chord at the span's start comes whole and alone if it's over the limit" 
   expect batched(note_then_chord(), "1/2", "1", limit) == "[c 1/2..1, e 1/2..1, g 1/2..1]"
   expect batched(stack([note("c"), note("c"), note("c")]).slow("5"), "0", "9", limit)
     == "[c 0..5, c 0..5, c 0..5] then 5..9"
+}
+
+test "a repeated chord that's over the limit comes whole at the span's start, and otherwise waits" {
+  chord = stack([note("a"), note("b"), note("c")])
+  expect batched(chord, "0", "2", 2) == "[a 0..1, b 0..1, c 0..1] then 1..2"
+  expect batched(chord, "1/2", "2", 2) == "[] then 1..2"
 }

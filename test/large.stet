@@ -1,6 +1,6 @@
 // Runs long queries, long sequences and deep nesting through a real build.
 
-import cycles { Fraction, Pattern, Positive, Span }
+import cycles { Batch, Fraction, Pattern, Positive, Span }
 import tasks
 
 fn ensure(is_true: Bool, what: Str) {
@@ -97,6 +97,24 @@ fn large_batch() {
   ensure(batch.events.size == 500_000 and batch.remainder == Span("100000", end), "a large batch")
 }
 
+fn busy_cycle_in_batches() {
+  ensure_within(tasks.Limits { cpu: :total(6s) }, "a busy cycle in batches", () => {
+    values = List.filled_by(100_000, step => step)
+    tune = cycles.steps(values)
+    var batches = List<Batch<Int>>(), next: Span? = Span.cycle(0)
+    while next is some(span) {
+      batch = tune.batch(span, 64)
+      next = batch.remainder
+      batches.push(batch)
+    }
+
+    batches.size == 1563
+      and batches[0].remainder == Span("2/3125", "1")
+      and batches[1562].events.size == 32
+      and batches.flat_map(batch => batch.events.map(event => event.value)) == values
+  })
+}
+
 fn rising_tempo(notes: Size) -> Pattern<Int> {
   cycles.weighted(
     List.filled_by(notes, i => (Positive(Fraction(6000, 6000 + i)), cycles.repeat(i)))
@@ -127,5 +145,6 @@ fn main() {
   long_second()
   long_piece_in_batches()
   large_batch()
+  busy_cycle_in_batches()
   gradual_tempo_change()
 }
