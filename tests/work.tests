@@ -176,7 +176,7 @@ test "a batch costs little in a vast span, whether its events are near or far ap
 }
 
 // The second note starts at `distance`. A cycle after twice that, the notes are countless.
-test "a batch looks only a cycle past its remainder, or a few times the distance to it" {
+test "a batch doesn't pay for countless notes that come well after its remainder" {
   distance = each(Fraction(1, 1000), Fraction(1), Fraction(1025), vast)
   (one, countless) = (cycles.repeat(1), cycles.repeat(2).fast(vast.mul(vast)))
   margin = distance.add("1")
@@ -185,6 +185,42 @@ test "a batch looks only a cycle past its remainder, or a few times the distance
 
   batch = pattern.batch(Span("0", vast.mul(vast)), 1)
   expect batch.events.map(event => event.whole) == [Span("0", distance)]
+  expect batch.remainder?.start == distance
+}
+
+test "a batch costs little in a vastly busy cycle" {
+  pattern = wrap(wrap(cycles.steps([1, 2]).fast(vast), each(Wrapper.all)), each(Wrapper.all))
+  span = Span(each(Fraction(0), Fraction(-5, 11)), vast)
+  batch = pattern.batch(span, 3)
+  expect batch.events.size == 3 and batch.remainder?.end == span.end
+}
+
+// This takes a step for each of its cycles, and finds nothing, so nothing can cut a look at it
+// short.
+fn endless_hush() -> Pattern<Int> { rare_note().reversed().fast(vast.mul(vast)) }
+
+// The second note starts at `distance`, and lasts until twice that.
+test "a batch looks at most twice as far as the distance to its remainder" {
+  distance = each(Fraction(1).div(vast), Fraction(1, 1000), Fraction(1), Fraction(1025), vast)
+  (one, lead) =
+    (cycles.repeat(1), each(Fraction(1), Fraction(1, 4), Fraction(1, 1000), Fraction(999, 1000)))
+
+  // The first note is cut off by rests, so the remainder needn't be where the first step ends.
+  first = if lead == Fraction(1) {
+    one
+  } else {
+    cycles.weighted([(Positive(lead), one), (Fraction(1).sub(lead), cycles.silence<Int>())])
+  }
+
+  bar = cycles.weighted([
+    (Positive("1"), first),
+    (Positive("1"), one),
+    (Positive("2"), endless_hush()),
+  ])
+  pattern = wrap(bar.slow(distance.mul("4")), each(Wrapper.stacked, :mapped, :masked, :combined))
+
+  batch = pattern.batch(Span("0", vast.mul(vast)), 1)
+  expect batch.events.map(event => event.whole) == [Span("0", distance.mul(lead))]
   expect batch.remainder?.start == distance
 }
 
