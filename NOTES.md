@@ -37,6 +37,8 @@
 12. Every event in a batch is a beginning in my span, with its own value and full extent.
 13. A remainder lies inside my span and is shorter than it, so my loop always moves on.
 14. If I give a fallback, no event is dropped for meeting nothing, whatever the fallback's value.
+15. A small batch doesn't pay for the rest of its cycle, or of its span. It looks at most twice as far
+    as the distance to its remainder's start, and never outside the span.
 
 ## Other rules
 - An empty span has no events, even in the middle of one. A pattern of no items is silent.
@@ -60,8 +62,6 @@
   Continuations aren't given, and don't count. A limit below one is refused, as a period below one is.
 - The remainder runs from the first beginning that was left out to the span's end, and there's none if
   none was left out. The visible parts of the batch's events stop where it starts.
-- A batch's work depends on how far it reaches, and not on how long the span is. It may look a cycle
-  past the remainder's start, or a few times as far as the distance to it, but never outside the span.
 
 ### Settled by the owner
 - A silent span needn't be cheap, beyond what rule 6 says. A fast, nearly silent reversal takes a step

@@ -124,10 +124,10 @@ fn main() {
 - The limit is a `Limit`, which is an Int from 1 up. Passing any other panics, so test one from
   outside with `Limit.of(n)`.
 
-**What it costs.** A batch queries the span's first cycle, and then twice as much each time, until it
-finds where the remainder starts or reaches the span's end. So it looks at one cycle, or at most twice
-the distance to the remainder, however long the span is. It pays for every event in that time: if one
-cycle has a million, even a small batch takes about a second. A batch of a million takes about five.
+**What it costs.** A batch looks as far as the first place where anything could begin, and then twice
+as far each time, until it finds where the remainder starts or reaches the span's end. So it looks at
+most twice the distance to the remainder, however long the span is and however busy the cycle. Playing
+100,000 steps of one cycle in batches of 64 takes about 0.2 s, and a batch of a million about a second.
 
 ## One pattern shaping another
 This puts five accents over a three-note melody. The two line up again after five cycles.

@@ -534,8 +534,11 @@ pub fn Pattern.batch(self, span: Span, limit: Limit) -> Batch<T> {
       == if span.holds(first.instant) and not is_left_out { @plays(first) } else { 0 }
   }
 
-  // Doubling keeps the work in proportion to how far the batch reaches.
-  var distance = Fraction(1)
+  if span.start == span.end { return Batch { events: [], remainder: none } }
+
+  // No remainder can start within the first stretch, so doubling that keeps the work in proportion
+  // to how far the batch reaches.
+  var distance = @first_stretch(Grid.unit(), span).duration()
   loop {
     invariant distance.is_positive()
 

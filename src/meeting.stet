@@ -40,8 +40,14 @@ fn Pattern.first_step(self, grid: Grid, window: Span) -> Span {
 
   cycle = grid.cycle_at(window.start)
   :divided(slots) = @node else return cut_short(window, grid.cycle_times(cycle).end)
-  at = slots.partition_point(slot => grid.is_past(window.start, cycle.add(slot.start))) - 1
-  cut_short(window, slot_times(slots, at, grid, cycle).end)
+  cut_short(window, slot_times(slots, slot_at(slots, grid, cycle, window.start), grid, cycle).end)
+}
+
+// The slot that's playing just after a time, which is in `cycle`.
+fn slot_at<T: Owned + Copy>(slots: [Slot<T>], grid: Grid, cycle: Fraction, time: Fraction) -> Size {
+  claim result < slots.size
+
+  slots.partition_point(slot => grid.is_past(time, cycle.add(slot.start))) - 1
 }
 
 fn cut_short(window: Span, limit: Fraction) -> Span {
