@@ -115,6 +115,21 @@ fn busy_cycle_in_batches() {
   })
 }
 
+fn muted_batches() {
+  (tune, x) = (cycles.steps<Text>(["a", "b", "c"]), cycles.repeat(()))
+  ensure_within(tasks.Limits { memory: 16 << 20 }, "a batch of a muted track", () => {
+    batch = tune.opposite_mask(x).batch(Span("0", "1000000"), 3)
+    batch.events.is_empty() and batch.remainder is none
+  })
+
+  ensure_within(tasks.Limits { memory: 16 << 20 }, "a batch after a long mute", () => {
+    mute = cycles.weighted<()>([("999999", x), ("1", cycles.silence())]).slow("1000000")
+    batch = tune.opposite_mask(mute).batch(Span("0", "2000000"), 2)
+    "{batch.events}" == "[a 999999..2999998/3, b 2999998/3..2999999/3]"
+      and batch.remainder == Span("2999999/3", "2000000")
+  })
+}
+
 fn rising_tempo(notes: Size) -> Pattern<Int> {
   cycles.weighted(
     List.filled_by(notes, i => (Positive(Fraction(6000, 6000 + i)), cycles.repeat(i)))
@@ -146,5 +161,6 @@ fn main() {
   long_piece_in_batches()
   large_batch()
   busy_cycle_in_batches()
+  muted_batches()
   gradual_tempo_change()
 }
