@@ -37,8 +37,10 @@
 12. Every event in a batch is a beginning in my span, with its own value and full extent.
 13. A remainder lies inside my span and is shorter than it, so my loop always moves on.
 14. If I give a fallback, no event is dropped for meeting nothing, whatever the fallback's value.
-15. A small batch doesn't pay for the rest of its cycle, or of its span. It looks at most twice as far
-    as the distance to its remainder's start, and never outside the span.
+15. A small batch doesn't pay for the rest of its cycle, or of its span. It looks at most four times
+    as far as the distance to its remainder's start, and never outside the span.
+16. A batch keeps no memory for the events that it goes past, such as those that a mask drops. It may
+    take time for each of them.
 
 ## Other rules
 - An empty span has no events, even in the middle of one. A pattern of no items is silent.

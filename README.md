@@ -124,10 +124,15 @@ fn main() {
 - The limit is a `Limit`, which is an Int from 1 up. Passing any other panics, so test one from
   outside with `Limit.of(n)`.
 
-**What it costs.** A batch looks as far as the first place where anything could begin, and then twice
-as far each time, until it finds where the remainder starts or reaches the span's end. So it looks at
-most twice the distance to the remainder, however long the span is and however busy the cycle. Playing
-100,000 steps of one cycle in batches of 64 takes about 0.2 s, and a batch of a million about a second.
+**What it costs.** A batch looks as far as the first place where anything could begin, and then two or
+four times as far each time, until it finds where the remainder starts or reaches the span's end. So it
+looks at most four times the distance to the remainder, however long the span is and however busy the
+cycle. Playing 100,000 steps of one cycle in batches of 64 takes about 0.2 s, and a batch of a million
+takes under a second.
+
+A batch's memory depends on how many events it gives and on how many layers play at once. It doesn't
+grow with the events that a mask drops, that meet nothing or that are continuations. Those still take
+time, about a second for a million, so a vast span of a muted track is slow.
 
 ## One pattern shaping another
 This puts five accents over a three-note melody. The two line up again after five cycles.
@@ -236,7 +241,7 @@ ends of an Int and beyond.
   any order, and an event that's cut anywhere.
 - A batch keeps to its limit, apart from a chord at the span's start, and is as full as whole chords
   allow. Both rely on that order. Its visible parts are cut no shorter than the remainder requires,
-  and it looks no further ahead than "Playing in batches" says.
+  and it looks no further ahead, and holds no more in memory, than "Playing in batches" says.
 - `steps`, `alternate` and `map` build the right pattern. Whatever they build is queried as above.
 - `keep`, `combine` and `combine_or` give the right events and values, and never move, shorten or cut
   an event. With a fallback, whatever its value, no event is dropped. The proofs cover querying the

@@ -477,20 +477,7 @@ pub fn Pattern.query(self, span: Span) -> List<Event<T>> {
     times_shown(result, sound) == if span.holds(sound.instant) { @plays(sound) } else { 0 }
   }
 
-  var search = Search<T> { pattern: proof_only(self), span }
-
-  // A user's proof needs these three steps if T is itself a pattern.
-  prove every sound: Sound<T> { search.count(sound) == 0 }
-  prove every sound: Sound<T> { identical(located(sound, timeline.unchanged()), sound) } by {
-    timeline.unchanged_moves_nothing(sound.whole, sound.instant)
-  }
-
-  search.collect(self, Integer(0), Grid.unit(), span)
-  prove every sound: Sound<T> {
-    search.count(sound) == if span.holds(sound.instant) { @plays(sound) } else { 0 }
-  }
-
-  search.into_events()
+  @search(span, none).into_events()
 }
 
 // The events that begin in a span, which are the ones for a player to start.
@@ -534,24 +521,43 @@ pub fn Pattern.batch(self, span: Span, limit: Limit) -> Batch<T> {
       == if span.holds(first.instant) and not is_left_out { @plays(first) } else { 0 }
   }
 
-  if span.start == span.end { return Batch { events: [], remainder: none } }
+  if not span.start.is_before(span.end) { return Batch { events: [], remainder: none } }
 
-  // No remainder can start within the first stretch, so doubling that keeps the work in proportion
-  // to how far the batch reaches.
-  var distance = @first_stretch(Grid.unit(), span).duration()
+  var found = Beginnings<T> { span: Span(span.start, span.start) }, rest = span
   loop {
-    invariant distance.is_positive()
+    invariant found.comes_before(rest, span) and found.are_those_of(self)
 
-    proof rational.positives_add_up(distance.value(), distance.value())
-    window = cut_short(span, span.start.add(distance))
-    found = @beginnings(window)
-    if remainder_start(found, span, limit) is some(start) {
-      proof listed_events_begin(self, found, window)
-      return Batch { events: events_before(found, start), remainder: Span(start, span.end) }
+    // No remainder can start within the first stretch, so multiplying that keeps the work in
+    // proportion to how far the batch reaches. It's the least that can be searched, so it needs no
+    // limit on its room.
+    Stretch { span: first, parts } = @first_stretch(rest)
+    var distance = first.duration(), room: Int? = none
+    loop {
+      invariant found.comes_before(rest, span) and found.are_those_of(self)
+
+      window = cut_short(rest, first.start.add(distance))
+      search = @search(window, room)
+
+      // That was too much to hold at once, so start small again.
+      if search.is_abandoned { break }
+
+      found.extend(search)
+      prove found.are_those_of(self)
+      if remainder_start(found.events, span, limit) is some(start) {
+        proof listed_events_begin(self, found.events, found.span)
+        remainder = Span(start, span.end)
+        proof stops_at_the_remainder(self, found, span, remainder)
+        return Batch { events: events_before(found.events, start), remainder }
+      }
+
+      if not window.end.is_before(span.end) {
+        return Batch { events: found.events, remainder: none }
+      }
+
+      rest = Span(window.end, span.end)
+      distance = distance.mul(Fraction(if 4 * found.events.size <= limit { 4 } else { 2 }))
+      room = least_room + 4 * (parts + found.events.size)
     }
-
-    if window == span { return Batch { events: found, remainder: none } }
-    distance = distance.add(distance)
   }
 }
 

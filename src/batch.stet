@@ -1,52 +1,111 @@
-// Works out where a batch of beginnings stops.
+// Works out how far a batch looks at a time, and where it stops.
 
 part of cycles
 
-// Cuts a window short where any part of the pattern first moves on to another cycle, slot or
-// version. So nothing begins in what's left, except at its very start.
+// How many pieces a batch's search may hold, however small the batch and the pattern are.
+const least_room = 1000
+
+// Some time in which no part of a pattern moves on to another cycle, slot or version. So nothing
+// begins in it, except at its very start. `parts` says how many are playing there.
+type Stretch { span: Span, parts: Int = 0 }
+
+fn Pattern.first_stretch(self, span: Span) -> Stretch {
+  claim is_start_of(result.span, span)
+
+  var stretch = Stretch { span }
+  stretch.fit(self, Grid.unit())
+  stretch
+}
+
 // allow(may-not-terminate): each call is for a smaller part of a pattern that the caller built.
-fn Pattern.first_stretch(self, grid: Grid, window: Span) -> Span {
-  claim is_start_of(result, window)
+fn Stretch.fit<T: Owned + Copy>(edit self, pattern: Pattern<T>, grid: Grid) {
+  claim is_start_of(@span, old @span)
 
-  if @voices == Integer(0) { return window }
+  @parts += 1
+  if pattern.voices == Integer(0) { return }
 
-  match @node {
-    :repeated(_) => @first_step(grid, window)
-    :stacked(layers) => {
-      var stretch = window
-      for layer in layers {
-        invariant is_start_of(stretch, window)
+  match pattern.node {
+    :repeated(_) => @stop_with(grid.cycle_times(grid.cycle_at(@span.start)))
+    :stacked(layers) => for layer in layers {
+      invariant is_start_of(@span, old @span)
 
-        stretch = layer.first_stretch(grid, stretch)
-      }
-
-      stretch
+      @fit(layer, grid)
     }
     :divided(slots) => {
-      cycle = grid.cycle_at(window.start)
-      at = slot_at(slots, grid, cycle, window.start)
-      step = cut_short(window, slot_times(slots, at, grid, cycle).end)
-      if slots[at].item.node is :repeated(_) { return step }
-      slots[at].item.first_stretch(grid.nest(slots[at].grid(cycle)), step)
+      cycle = grid.cycle_at(@span.start)
+      at = slot_at(slots, grid, cycle, @span.start)
+      @stop_with(slot_times(slots, at, grid, cycle))
+      slot = slots[at]
+      if slot.item.node is not :repeated(_) { @fit(slot.item, grid.nest(slot.grid(cycle))) }
     }
-    :retimed(timing, inner) => inner.first_stretch(grid.nest(timing), window)
-    :reversed(inner) =>
-      inner.first_stretch(grid.mirrored(grid.cycle_at(window.start)), @first_step(grid, window))
+    :retimed(timing, inner) => @fit(inner, grid.nest(timing))
+    :reversed(inner) => {
+      cycle = grid.cycle_at(@span.start)
+      @stop_with(grid.cycle_times(cycle))
+      @fit(inner, grid.mirrored(cycle))
+    }
     :varied(Variation { start, period, changed, usual }) => {
       rounds = grid.nest(Grid(Fraction(start), Fraction(period)))
-      round = rounds.cycle_at(window.start)
+      round = rounds.cycle_at(@span.start)
       switch = round.add(Fraction(1, period))
-      if rounds.is_past(window.start, switch) {
-        usual.first_stretch(
-          grid,
-          cut_short(window, rounds.times(switch, round.add(Fraction(1))).end),
-        )
-      } else {
-        changed.first_stretch(grid, cut_short(window, rounds.times(round, switch).end))
-      }
+      is_usual = rounds.is_past(@span.start, switch)
+      @stop_with(rounds.times(switch, if is_usual { round.add(Fraction(1)) } else { round }))
+      @fit(if is_usual { usual } else { changed }, grid)
     }
-    :masked(mask) => mask.main.first_stretch(grid, window)
-    :combined(combination) => combination.main.first_stretch(grid, window)
+    :masked(mask) => @fit(mask.main, grid)
+    :combined(combination) => @fit(combination.main, grid)
+  }
+}
+
+fn Stretch.stop_with(edit self, step: Span) {
+  claim is_start_of(@span, old @span)
+
+  @span = cut_short(@span, step.end)
+}
+
+// The beginnings in `span`, which is the time that a batch has been through so far, in order.
+type Beginnings<T: Owned + Copy> {
+  span: Span,
+  events: List<Event<T>> = [],
+
+  // For each voice, the index of the last of them to be cut off.
+  unfinished: Map<Integer, Size> = Map(),
+}
+  claim every _, at in @unfinished { at < @events.size }
+  claim every event in @events { event.begins_in(@span) }
+
+// Takes in a search of the time that comes next. A piece that isn't a beginning lengthens the one
+// that it carries on from, if that's here, and isn't kept.
+fn Beginnings.extend(edit self, take search: Search<T>) {
+  proved require search.span.start.value() == @span.end.value()
+  claim identical(@span.start, old @span.start) and identical(@span.end, old search.span.end)
+  claim every sound: Sound<T> {
+    times_listed(@events, sound)
+      == times_listed(old @events, sound) + (old search).count(sound.at_start())
+  }
+
+  @span = Span(@span.start, search.span.end)
+  pieces = search.into_pieces()
+  spec sorted = pieces
+  for done, Piece { voice, event } in take pieces {
+    invariant every _, at in @unfinished { at < @events.size }
+    invariant every kept in @events { kept.begins_in(@span) }
+    invariant every sound: Sound<T> {
+      times_listed(@events, sound)
+        == times_listed(old @events, sound) + pieces_shown(sorted[..done], sound.at_start())
+    }
+
+    proof one_more_piece(sorted, done)
+    proof shows_its_start(event, @span)
+    if event.is_beginning() {
+      if event.part.end != event.whole.end { @unfinished[voice] = @events.size }
+      proof one_more_listed(@events, event)
+      @events.push(event)
+    } else if @unfinished.get(voice) is some(at) and event.continues(@events[at]) {
+      part = Span(@events[at].part.start, event.part.end)
+      proof parts_are_not_listed(@events, at, part)
+      @events[at].part = part
+    }
   }
 }
 

@@ -41,3 +41,61 @@ proof fn one_more_listed<T: Owned + Copy>(events: [Event<T>], event: Event<T>) {
     unfold times_listed(events, sound)
   }
 }
+
+spec fn Event.begins_in(self, span: Span) -> Bool {
+  @part.start.value() == @whole.start.value() and @is_visible_in(span)
+}
+
+// Whether these are just the pattern's beginnings in their span.
+spec fn Beginnings.are_those_of(self, pattern: Pattern<T>) -> Bool {
+  every sound: Sound<T> {
+    times_listed(@events, sound)
+      == if @span.holds(sound.at_start().instant) { pattern.plays(sound.at_start()) } else { 0 }
+  }
+}
+
+proof fn shows_its_start<T: Owned + Copy>(event: Event<T>, span: Span) {
+  require event.is_visible_in(span)
+  claim every sound: Sound<T> {
+    event.shows(sound.at_start()) == (event.begins_in(span) and event.makes(sound))
+  }
+}
+
+proof fn parts_are_not_listed<T: Owned + Copy>(events: [Event<T>], at: Int, part: Span) {
+  require 0 <= at < events.size
+  claim every sound: Sound<T> {
+    times_listed(events.with_item_at(at, Event { ..events[at], part }), sound)
+      == times_listed(events, sound)
+  } by {
+    count_with(events, at, Event { ..events[at], part }, event => event.makes(sound))
+  }
+}
+
+// Whether `span` is the time that's been gone through, and then `rest`, which isn't empty.
+spec fn Beginnings.comes_before(self, rest: Span, span: Span) -> Bool {
+  @span.start.value() == span.start.value()
+    and @span.end.value() == rest.start.value()
+    and rest.end.value() == span.end.value()
+    and rest.has_time()
+}
+
+proof fn stops_at_the_remainder<T: Owned + Copy>(
+  pattern: Pattern<T>,
+  found: Beginnings<T>,
+  span: Span,
+  remainder: Span,
+) {
+  require found.are_those_of(pattern),
+    found.span.start.value() == span.start.value(),
+    found.span.is_inside(span)
+  require found.span.includes(remainder.start), remainder.end.value() == span.end.value()
+  claim every sound: Sound<T> {
+    first = sound.at_start()
+    times_listed_before(found.events, remainder.start, sound)
+      == if span.holds(first.instant) and not remainder.holds(first.instant) {
+        pattern.plays(first)
+      } else {
+        0
+      }
+  }
+}

@@ -62,8 +62,12 @@ fn Search.collect_masked(edit self, mask: Mask<T>, voice: Integer, grid: Grid, w
   proved require @numbers(voice, (at, value) => mask.main.has_voice(at, value))
   claim @has_added(old self, grid, window, sound => mask.plays(sound))
 
-  var main = Search<T> { pattern: @pattern, span: @span, reach: @reach }
+  var main = Search<T> { pattern: @pattern, span: @span, reach: @reach, room: @room }
   main.collect(mask.main, voice, grid, window)
+  if main.is_abandoned {
+    @is_abandoned = true
+    return
+  }
 
   // The second is only asked once about an event that comes in many pieces.
   var verdicts = Map<Fraction, Bool>()
@@ -99,8 +103,18 @@ fn Search.collect_combined(
   proved require @numbers(voice, (at, value) => combination.holds(at, value))
   claim @has_added(old self, grid, window, sound => combination.plays(sound))
 
-  var main = Search<Int> { pattern: proof_only(combination.main), span: @span, reach: @reach }
+  var main = Search<Int> {
+    pattern: proof_only(combination.main),
+    span: @span,
+    reach: @reach,
+    room: @room,
+  }
+
   main.collect(combination.main, Integer(0), grid, window)
+  if main.is_abandoned {
+    @is_abandoned = true
+    return
+  }
 
   // The pieces are joined first, so that the second is only asked once about each event.
   events = main.into_events()
@@ -123,6 +137,8 @@ fn Search.collect_combined(
       @count(sound)
         == (old self).count(sound) + combination.given_by(events[..done], grid.value(), sound)
     }
+
+    if @is_abandoned { return }
 
     @add_meetings(combination, voice, grid, event)
     proof one_more_main_event(combination, events, done, grid.value())

@@ -8,14 +8,42 @@ type Piece<T: Owned + Copy> { voice: Integer, event: Event<T> }
 // How much of its span a search has to cover.
 type Reach = whole_span | first_instant
 
-// The pieces that a query of `span` has found so far, in `pattern`.
+// The pieces that a query of `span` has found so far, in `pattern`. It's abandoned if it has no
+// room for them, and then it has only some.
 type Search<T: Owned + Copy> {
   pattern: ProofOnly<Pattern<T>>,
   span: Span,
   reach: Reach = :whole_span,
+  room: Int? = none,
   found: List<Piece<T>> = [],
+  is_abandoned: Bool = false,
 }
+  claim if @is_abandoned { @room is not none }
   claim every piece in @found { piece.is_from(@pattern, @span) }
+
+fn Pattern.search(self, span: Span, room: Int?) -> Search<T> {
+  claim result.span == span and result.room == room
+  claim every sound: Sound<T> {
+    result.is_abandoned
+      or result.count(sound) == if span.holds(sound.instant) { @plays(sound) } else { 0 }
+  }
+
+  var search = Search<T> { pattern: proof_only(self), span, room }
+
+  // A user's proof needs these three steps if T is itself a pattern.
+  prove every sound: Sound<T> { search.count(sound) == 0 }
+  prove every sound: Sound<T> { identical(located(sound, timeline.unchanged()), sound) } by {
+    timeline.unchanged_moves_nothing(sound.whole, sound.instant)
+  }
+
+  search.collect(self, Integer(0), Grid.unit(), span)
+  prove every sound: Sound<T> {
+    search.is_abandoned
+      or search.count(sound) == if span.holds(sound.instant) { @plays(sound) } else { 0 }
+  }
+
+  search
+}
 
 // Adds the pieces that are visible through `window`, when the pattern's cycles lie on `grid`. The
 // pattern's voices are numbered from `voice`.
@@ -25,12 +53,11 @@ fn Search.collect(edit self, pattern: Pattern<T>, voice: Integer, grid: Grid, wi
   proved require @numbers(voice, (at, value) => pattern.has_voice(at, value))
   claim @has_added(old self, grid, window, sound => pattern.plays(sound))
 
+  if @is_abandoned { return }
+
   // Otherwise a long or very fast silence would be searched cycle by cycle.
   if pattern.voices == Integer(0) {
-    prove every sound: Sound<T> { pattern.plays(sound) == 0 } by {
-      no_voice_is_silence(pattern, sound)
-    }
-
+    proof no_voice_is_silence_anywhere(pattern)
     return
   }
 
@@ -57,6 +84,8 @@ fn Search.collect_repeats(edit self, value: T, voice: Integer, grid: Grid, windo
 
   for cycle in grid.cycles(window) {
     invariant @has_reached(_rest, old self, grid, window, sound => repeat_plays(value, sound))
+
+    if @is_abandoned { return }
 
     proof cycle_lies_at<T>(grid.value(), cycle.top())
     whole = grid.cycle_times(cycle)
@@ -89,6 +118,7 @@ fn Search.add(edit self, take piece: Piece<T>) {
 
   proof one_more_piece(@found + [piece], @found.size)
   @found.push(piece)
+  if @room is some(most) and @found.size > most { @is_abandoned = true }
 }
 
 fn Search.collect_layers(
@@ -127,6 +157,8 @@ fn Search.collect_backward(
   for cycle in grid.cycles(window) {
     invariant @has_reached(_rest, old self, grid, window, sound => pattern.plays(mirrored(sound)))
 
+    if @is_abandoned { return }
+
     proof cycle_lies_at<T>(grid.value(), cycle.top())
     proof nesting_locates_twice<T>(grid.value(), timeline.mirror(cycle.top()))
     if grid.cycle_times(cycle).overlap(window) is some(visible) {
@@ -160,6 +192,8 @@ fn Search.collect_slots(edit self, slots: [Slot<T>], voice: Integer, grid: Grid,
         sound => slots_play(slots[first..at], cycle.top(), sound),
       )
 
+      if @is_abandoned { return }
+
       proof one_more_slot(slots, first, at, cycle.top())
       @collect_slot(slots, at, cycle, voice.add(slots[at].voices_before), grid, window)
     }
@@ -183,6 +217,11 @@ fn Search.collect_slot(
   claim @has_added(old self, grid, window, sound => slots[at].plays(cycle.top(), sound))
 
   slot = slots[at]
+  if slot.item.voices == Integer(0) {
+    proof no_voice_is_silence_anywhere(slot.item)
+    return
+  }
+
   proof cycle_lies_at<T>(grid.value().nest(slot.timing(cycle.top())), cycle.top())
   proof nesting_locates_twice<T>(grid.value(), slot.timing(cycle.top()))
   whole = slot_times(slots, at, grid, cycle)
@@ -266,7 +305,7 @@ fn Search.collect_rounds(
   rounds = grid.nest(Grid(Fraction(start), Fraction(period)))
   for round in rounds.cycles(window) {
     invariant @carries_on(old self) and every sound: Sound<T> {
-      if (old self).answers_for(sound.instant) {
+      if @answers_for(sound.instant) {
         @count(sound)
           == (old self).count(sound)
             + if window.holds(sound.instant)
@@ -277,6 +316,8 @@ fn Search.collect_rounds(
                 }
       }
     }
+
+    if @is_abandoned { return }
 
     proof round_has_two_parts(variation, grid.value(), round.top())
     switch = round.add(Fraction(1, period))
@@ -290,16 +331,26 @@ fn Search.collect_rounds(
   }
 }
 
+// The pieces in order of time.
+fn Search.into_pieces(take self) -> List<Piece<T>> {
+  claim every piece in result { piece.is_from(old @pattern, old @span) }
+  claim every sound: Sound<T> { pieces_shown(result, sound) == (old self).count(sound) }
+
+  spec search = self
+  var pieces = take @found
+  pieces.sort_with((a, b) => a.event.part.start.is_before(b.event.part.start))
+  proof sorting_loses_nothing(search, pieces)
+  pieces
+}
+
 // Puts the pieces in order of time, and joins each to the one that it carries on from.
 fn Search.into_events(take self) -> List<Event<T>> {
   claim every event in result { event.is_visible_in(old @span) }
   claim every sound: Sound<T> { times_shown(result, sound) == (old self).count(sound) }
 
   spec search = self
-  var pieces = take @found
-  pieces.sort_with((a, b) => a.event.part.start.is_before(b.event.part.start))
+  pieces = @into_pieces()
   spec sorted = pieces
-  proof sorting_loses_nothing(search, sorted)
 
   var events = List<Event<T>>()
 

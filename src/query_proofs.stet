@@ -11,12 +11,17 @@ spec fn Event.follows_on(self, earlier: Event<T>) -> Bool {
 }
 
 spec fn Search.carries_on(self, earlier: Search<T>) -> Bool {
-  @span == earlier.span and @reach == earlier.reach and identical(@pattern, earlier.pattern)
+  @span == earlier.span
+    and @reach == earlier.reach
+    and identical(@pattern, earlier.pattern)
+    and @room == earlier.room
+    and (@is_abandoned or not earlier.is_abandoned)
 }
 
 // Whether the search has to be right about this instant.
 spec fn Search.answers_for(self, instant: Instant) -> Bool {
-  @reach == :whole_span or instant == timeline.just_after(@span.start.value())
+  not @is_abandoned
+    and (@reach == :whole_span or instant == timeline.just_after(@span.start.value()))
 }
 
 // The numbers of voices can outgrow an `every` over Int, but not one over this.
@@ -53,7 +58,7 @@ spec fn Search.has_added(
   plays: fn(Sound<T>) -> Int,
 ) -> Bool {
   @carries_on(earlier) and every sound: Sound<T> {
-    if earlier.answers_for(sound.instant) {
+    if @answers_for(sound.instant) {
       @count(sound)
         == earlier.count(sound)
           + if window.holds(sound.instant) { plays(located(sound, grid.value())) } else { 0 }
@@ -112,6 +117,13 @@ proof fn no_voice_is_silence<T: Owned + Copy>(pattern: Pattern<T>, sound: Sound<
 
   if pattern.node is :masked(mask) { no_voice_is_silence(mask.main, sound) }
   if pattern.node is :combined(combination) { no_cell_is_silence(combination, sound) }
+}
+
+proof fn no_voice_is_silence_anywhere<T: Owned + Copy>(pattern: Pattern<T>) {
+  require pattern.voices.value() == 0
+  claim every sound: Sound<T> { pattern.plays(sound) == 0 } by {
+    no_voice_is_silence(pattern, sound)
+  }
 }
 
 proof fn nesting_locates_twice<T: Owned + Copy>(outer: Timing, inner: Timing) {

@@ -1,6 +1,6 @@
 // The rules that users rely on, tried on random patterns without the model.
 
-import cycles { Batch, Event, Fraction, Pattern, Span }
+import cycles { Batch, Event, Fraction, Pattern, Positive, Span }
 import random { Rng }
 import ./recipes {
   Scale, build, random_recipe, random_second, random_speed, random_time, random_times,
@@ -178,4 +178,19 @@ test "a player's loop moves on, and gets each beginning once and in order" (seed
   }
 
   expect played == begun(pattern, whole_piece)
+}
+
+// The burst has more events than a batch will hold at once, so it has to go back and take less.
+test "a muted burst of notes changes no batch" (seed: Int) {
+  scale = each(Scale.all)
+  var rng = random.new(seed)
+  pattern = build(random_recipe(edit rng, scale))
+  span = random_span(edit rng, scale)
+  length = Positive.of(span.duration()) else return
+  rest = cycles.silence<Int>()
+  burst = cycles.repeat(0).fast("1500").opposite_mask(cycles.repeat(0))
+  layer =
+    cycles.sequence(List.filled(rng.below(9), rest) + [burst, rest]).slow(length).late(span.start)
+  limit = 1 + rng.below(30)
+  expect cycles.stack([pattern, layer]).batch(span, limit) == pattern.batch(span, limit)
 }

@@ -200,7 +200,7 @@ test "a batch costs little in a vastly busy cycle" {
 fn endless_hush() -> Pattern<Int> { rare_note().reversed().fast(vast.mul(vast)) }
 
 // The second note starts at `distance`, and lasts until twice that.
-test "a batch looks at most twice as far as the distance to its remainder" {
+test "a batch that's filling up looks at most twice as far as the distance to its remainder" {
   distance = each(Fraction(1).div(vast), Fraction(1, 1000), Fraction(1), Fraction(1025), vast)
   (one, lead) =
     (cycles.repeat(1), each(Fraction(1), Fraction(1, 4), Fraction(1, 1000), Fraction(999, 1000)))
@@ -222,6 +222,21 @@ test "a batch looks at most twice as far as the distance to its remainder" {
   batch = pattern.batch(Span("0", vast.mul(vast)), 1)
   expect batch.events.map(event => event.whole) == [Span("0", distance.mul(lead))]
   expect batch.remainder?.start == distance
+}
+
+// The chord doesn't fit, and nothing comes before it.
+test "any batch looks at most four times as far as the distance to its remainder" {
+  distance = each(Fraction(1).div(vast), Fraction(1), vast)
+  (lead, rest) = (Fraction(1, each(2, 3, 4, 5, 16, 1000)), cycles.silence<Int>())
+  chord = cycles.stack(List.filled(10, cycles.repeat(1)))
+  bar = cycles.weighted([
+    (Positive(lead), rest),
+    (Fraction(1).sub(lead), rest),
+    ("3", chord),
+    ("4", endless_hush()),
+  ])
+  batch = bar.slow(distance.mul("8")).batch(Span("0", vast.mul(vast)), 9)
+  expect batch.events.is_empty() and batch.remainder?.start == distance
 }
 
 test "a batch doesn't look outside its span" {
