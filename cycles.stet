@@ -533,8 +533,6 @@ pub fn Pattern.batch(self, span: Span, limit: Limit) -> Batch<T> {
     Stretch { span: first, parts } = @first_stretch(rest)
     var distance = first.duration(), room: Int? = none
     loop {
-      invariant found.comes_before(rest, span) and found.are_those_of(self)
-
       window = cut_short(rest, first.start.add(distance))
       search = @search(window, room)
 

@@ -26,11 +26,7 @@ fn Stretch.fit<T: Owned + Copy>(edit self, pattern: Pattern<T>, grid: Grid) {
 
   match pattern.node {
     :repeated(_) => @stop_with(grid.cycle_times(grid.cycle_at(@span.start)))
-    :stacked(layers) => for layer in layers {
-      invariant is_start_of(@span, old @span)
-
-      @fit(layer, grid)
-    }
+    :stacked(layers) => for layer in layers { @fit(layer, grid) }
     :divided(slots) => {
       cycle = grid.cycle_at(@span.start)
       at = slot_at(slots, grid, cycle, @span.start)

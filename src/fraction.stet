@@ -128,9 +128,6 @@ fn Fraction.inverse(self) -> Fraction {
   proved require @top() != 0
   claim result.is_ratio(@bottom(), @top())
 
-  proof divisors.is_symmetric(@top(), @bottom())
-  proof divisors.ignores_signs(-@bottom(), -@top())
-  proof divisors.ignores_signs(@bottom(), @top())
   if @is_positive() {
     Fraction { numerator: @denominator, denominator: @numerator }
   } else {

@@ -124,7 +124,7 @@ proof fn step_loses_no_divisor(a: Int, b: Int, times: Int) {
   }
 }
 
-pub proof fn is_symmetric(a: Int, b: Int) { claim gcd(a, b) == gcd(b, a) }
+proof fn is_symmetric(a: Int, b: Int) { claim gcd(a, b) == gcd(b, a) }
 
 // A number has only one pair of lowest terms.
 pub proof fn lowest_terms_are_unique(a: Int, b: Int, c: Int, d: Int) {
@@ -163,9 +163,7 @@ proof fn product_shares_none(a: Int, b: Int, c: Int) {
   claim gcd(a, b * c) == 1
 
   (common, size) = (gcd(a, b * c), magnitude(c))
-  ignores_signs(a, c)
   ignores_signs(a, size)
-  ignores_signs(a, b * c)
   ignores_signs(a, b * size)
   divides_both(a, b * size)
 
@@ -187,10 +185,7 @@ pub proof fn product_is_lowest(a: Int, b: Int, c: Int, d: Int, first: Int, secon
   parts_share_none(c, second, d, first)
   product_shares_none(a, b, d)
   product_shares_none(c, b, d)
-  is_symmetric(a, b * d)
-  is_symmetric(c, b * d)
   product_shares_none(b * d, a, c)
-  is_symmetric(a * c, b * d)
 }
 
 proof fn parts_share_none(a: Int, b: Int, c: Int, d: Int) {
@@ -200,7 +195,6 @@ proof fn parts_share_none(a: Int, b: Int, c: Int, d: Int) {
   part_shares_none(a * b, c, d)
   is_symmetric(a * b, c)
   part_shares_none(c, a, b)
-  is_symmetric(a, c)
 }
 
 // The sum of a / (b * shared) and c / (d * shared), where shared is left * canceled.
@@ -210,11 +204,12 @@ pub proof fn sum_is_lowest(a: Int, b: Int, c: Int, d: Int, top: Int, left: Int, 
   require top * canceled == a * d + c * b
   claim gcd(top, b * d * left) == 1
 
-  is_symmetric(b, d)
   sum_shares_none(a, b, c, d, left * canceled)
   sum_shares_none(c, d, a, b, left * canceled)
   parts_share_none(top, canceled, b, 1)
   parts_share_none(top, canceled, d, 1)
+
+  // It shares no factor with b, d or left, and so none with their product.
   product_shares_none(top, b, d)
   product_shares_none(top, b * d, left)
 }
@@ -224,7 +219,6 @@ proof fn sum_shares_none(a: Int, b: Int, c: Int, d: Int, shared: Int) {
   claim gcd(a * d + c * b, b) == 1
 
   part_shares_none(a, b, shared)
-  is_symmetric(a, b)
   product_shares_none(b, a, d)
   survives_a_step(a * d + c * b, b, c)
 }
