@@ -533,12 +533,16 @@ pub fn Pattern.batch(self, span: Span, limit: Limit) -> Batch<T> {
     Stretch { span: first, parts } = @first_stretch(rest)
     var distance = first.duration(), room: Int? = none
     loop {
+      // A user's proof needs this if T is itself a pattern.
+      invariant found.comes_before(rest, span) and found.are_those_of(self)
+
       window = cut_short(rest, first.start.add(distance))
       search = @search(window, room)
 
       // That was too much to hold at once, so start small again.
       if search.is_abandoned { break }
 
+      proof one_more_window(self, found, search)
       found.extend(search)
       prove found.are_those_of(self)
       if remainder_start(found.events, span, limit) is some(start) {

@@ -73,16 +73,21 @@ type Beginnings<T: Owned + Copy> {
 // Takes in a search of the time that comes next. A piece that isn't a beginning lengthens the one
 // that it carries on from, if that's here, and isn't kept.
 fn Beginnings.extend(edit self, take search: Search<T>) {
-  proved require search.span.start.value() == @span.end.value()
-  claim identical(@span.start, old @span.start) and identical(@span.end, old search.span.end)
+  require search.span.start == @span.end
+  claim @span.start.value() == (old self).span.start.value()
+  claim @span.end.value() == (old search).span.end.value()
   claim every sound: Sound<T> {
     times_listed(@events, sound)
       == times_listed(old @events, sound) + (old search).count(sound.at_start())
   }
 
+  proof search.span.start.equals_by_value(@span.end)
   @span = Span(@span.start, search.span.end)
-  pieces = search.into_pieces()
+  spec searched = search
+  var pieces = take search.found
+  sort_by_time(edit pieces)
   spec sorted = pieces
+  proof sorting_loses_nothing(searched, sorted)
   for done, Piece { voice, event } in take pieces {
     invariant every _, at in @unfinished { at < @events.size }
     invariant every kept in @events { kept.begins_in(@span) }
@@ -92,15 +97,22 @@ fn Beginnings.extend(edit self, take search: Search<T>) {
     }
 
     proof one_more_piece(sorted, done)
+
+    // A user's proof needs these steps, and those below, if T is itself a pattern.
+    prove event.is_visible_in(searched.span) and searched.span.is_inside(@span)
     proof shows_its_start(event, @span)
     if event.is_beginning() {
       if event.part.end != event.whole.end { @unfinished[voice] = @events.size }
       proof one_more_listed(@events, event)
+      prove event.begins_in(@span)
       @events.push(event)
     } else if @unfinished.get(voice) is some(at) and event.continues(@events[at]) {
       part = Span(@events[at].part.start, event.part.end)
       proof parts_are_not_listed(@events, at, part)
+      spec earlier = @events
       @events[at].part = part
+      prove @events[at].begins_in(@span)
+      prove every i, kept in @events { i == at or identical(kept, earlier[i]) }
     }
   }
 }

@@ -54,6 +54,33 @@ spec fn Beginnings.are_those_of(self, pattern: Pattern<T>) -> Bool {
   }
 }
 
+proof fn one_more_window<T: Owned + Copy>(
+  pattern: Pattern<T>,
+  found: Beginnings<T>,
+  search: Search<T>,
+) {
+  require found.are_those_of(pattern), found.span.end.value() == search.span.start.value()
+  require every sound: Sound<T> {
+    search.count(sound) == if search.span.holds(sound.instant) { pattern.plays(sound) } else { 0 }
+  }
+
+  claim every sound: Sound<T> {
+    first = sound.at_start()
+    is_covered = first.instant.is_past(found.span.start.value())
+      and not first.instant.is_past(search.span.end.value())
+    times_listed(found.events, sound) + search.count(first)
+      == if is_covered { pattern.plays(first) } else { 0 }
+  } by {
+    // A user's proof needs this step if T is itself a pattern.
+    prove search.count(sound.at_start())
+      == if search.span.holds(sound.at_start().instant) {
+        pattern.plays(sound.at_start())
+      } else {
+        0
+      }
+  }
+}
+
 proof fn shows_its_start<T: Owned + Copy>(event: Event<T>, span: Span) {
   require event.is_visible_in(span)
   claim every sound: Sound<T> {

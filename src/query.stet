@@ -331,16 +331,10 @@ fn Search.collect_rounds(
   }
 }
 
-// The pieces in order of time.
-fn Search.into_pieces(take self) -> List<Piece<T>> {
-  claim every piece in result { piece.is_from(old @pattern, old @span) }
-  claim every sound: Sound<T> { pieces_shown(result, sound) == (old self).count(sound) }
+fn sort_by_time<T: Owned + Copy>(edit pieces: List<Piece<T>>) {
+  claim is_permutation(pieces, old pieces)
 
-  spec search = self
-  var pieces = take @found
   pieces.sort_with((a, b) => a.event.part.start.is_before(b.event.part.start))
-  proof sorting_loses_nothing(search, pieces)
-  pieces
 }
 
 // Puts the pieces in order of time, and joins each to the one that it carries on from.
@@ -349,8 +343,10 @@ fn Search.into_events(take self) -> List<Event<T>> {
   claim every sound: Sound<T> { times_shown(result, sound) == (old self).count(sound) }
 
   spec search = self
-  pieces = @into_pieces()
+  var pieces = take @found
+  sort_by_time(edit pieces)
   spec sorted = pieces
+  proof sorting_loses_nothing(search, sorted)
 
   var events = List<Event<T>>()
 

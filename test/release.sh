@@ -62,10 +62,21 @@ test "$(out/main)" = "[3, 3, 3] [1 0..1]"
 # can make it fail. Its report starts by saying how much it proved.
 head -n 1 out/main.report | grep "has no proved claims"
 
-# Any claim of the user's makes the release prove some of the package's again, for the user's types,
-# and one on a function that queries makes it prove the most. That takes over a minute, so it's left
-# to slow/release_with_claim.sh.
+# Any claim of the user's makes the release prove some of the package's again, for the user's types.
+# That takes over a minute, so it's left to slow/release_with_claim.sh.
 [ "${1:-}" = --with-claim ] || exit 0
+cat >> src/main.stet <<'END'
+
+fn volume(n: Int) -> Int {
+  claim 0 <= result <= 127
+
+  n.clamp(0, 127)
+}
+END
+
+stet release
+
+# A claim on a function that queries may need more of them.
 awk '{ print } /^fn count_events/ { print "  claim result >= 0\n" }' src/main.stet > claimed
 mv claimed src/main.stet
 stet release
