@@ -222,13 +222,23 @@ fn Search.collect_slot(
     return
   }
 
-  proof cycle_lies_at<T>(grid.value().nest(slot.timing(cycle.top())), cycle.top())
+  spec timing = grid.value().nest(slot.timing(cycle.top()))
+  proof cycle_lies_at<T>(timing, cycle.top())
   proof nesting_locates_twice<T>(grid.value(), slot.timing(cycle.top()))
   whole = slot_times(slots, at, grid, cycle)
+
+  // The slot plays its item in just that time.
+  prove every sound: Sound<T> {
+    slot.plays(cycle.top(), located(sound, grid.value()))
+      == if whole.holds(sound.instant) { slot.item.plays(located(sound, timing)) } else { 0 }
+  }
+
   part = whole.overlap(window) else return
 
   // A plain value fills its slot. If the share is long, its grid would be most of the work.
   if slot.item.node is :repeated(value) {
+    // Without this step, the proof takes a long search.
+    prove every sound: Sound<T> { slot.item.plays(sound) == repeat_plays(value, sound) }
     @add_event(voice, Event { value, whole, part })
   } else {
     @collect(slot.item, voice, grid.nest(slot.grid(cycle)), part)
