@@ -29,7 +29,7 @@
    value can stop it. If it has any `claim`, `proved require`, `prove` or `invariant`, however
    unrelated, my release also proves the package's claims about its types and its `proved require`s,
    and all that those rest on, in the code that I reach. A `tested claim`, a `require` or a `where`
-   doesn't count. It costs about 25 s for one type of value, and about 30 s for each further one.
+   doesn't count. It costs about 20 s for one type of value, and about 30 s for each further one.
 8. An event's value, and whether it's there at all, never depend on which span touching it I ask about.
 9. A mask and its opposite together give exactly the original events: none lost, none doubled.
 10. Combining, masking and keeping never move, shorten or cut an event.

@@ -188,7 +188,7 @@ of those, it repeats none, and a `tested claim`, a `require` or a `where` doesn'
 - Stet then proves the package's claims about its types and its `proved require`s, and all that those
   rest on, in the code that your program reaches. The package could only prevent that by giving up
   those proofs. The release's count of claims may leave them out, and say that it proved just yours.
-- On four cores, that adds about 25 s to a first release that plays one type of value, and about 30 s
+- On four cores, that adds about 20 s to a first release that plays one type of value, and about 30 s
   for each further type. Later releases on that machine reuse the proofs.
 - They're proved for your type of value, and that may fail, which stops the release.
   slow/release_with_claim.sh tries `()`, a stored function and a pattern.
