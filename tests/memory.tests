@@ -1,4 +1,4 @@
-// What a batch may hold on to, which is rule 16 of NOTES.md. Each pattern makes it go through far
+// What a batch may hold on to, which is rule 13 of NOTES.md. Each pattern makes it go through far
 // more events than would fit in the memory that it's given.
 
 import cycles { Batch, Fraction, Pattern, Positive, Span }
