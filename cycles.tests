@@ -97,6 +97,12 @@ test "reversing plays each cycle backward, and keeps the cycles in order" {
   expect shown(tune.reversed(), "0", "2") == "c 0..1/4, b 1/4..1/2, a 1/2..1, d 1..3/2, a 3/2..2"
 }
 
+test "very unequal weights are reversed exactly" {
+  uneven = weighted<Text>([("2147483647", note("a")), ("1", note("b"))])
+  expect shown(uneven.reversed(), "1", "2")
+    == "b 1..2147483649/2147483648, a 2147483649/2147483648..2"
+}
+
 test "in a reversed pattern, an event begins where it used to end" {
   backward = notes("a b").reversed()
   expect shown(backward, "1/4", "3/4") == "b 1/4..1/2 of 0..1/2, a 1/2..3/4 of 1/2..1"
@@ -139,6 +145,8 @@ test "the caller can choose which cycles are changed" {
   varied = note("a").every_nth(3, _ => note("B"), including: each(0, 3, -6))
   expect values(varied, "0", "7") == "BaaBaaB"
 }
+
+test "a period has to be at least one" { expect Period.of(each(0, -1)) is none }
 
 test "a period of one changes every cycle" {
   expect values(note("a").every_nth(1, _ => note("B")), "0", "3") == "BBB"
@@ -288,6 +296,20 @@ test "a meeting that isn't kept becomes a rest, and not the fallback" {
   expect shown(lit.keep(value => value != "a+red"), "0", "1") == "b+white 1/2..1"
 }
 
+test "a fallback that meets silence can be kept like any other value" {
+  tune = notes("a b").combine_or(silence<Text>(), plus, fallback: "f")
+  expect shown(tune, "0", "1") == "a+f 0..1/2, b+f 1/2..1"
+  expect shown(tune.keep(value => value == "b+f"), "0", "1") == "b+f 1/2..1"
+}
+
+test "an event that's longer than its slot meets the second pattern anew in each turn" {
+  (long, gate) = (sequence([note("a").slow("2"), silence()]), sequence([silence(), note("x")]))
+  expect shown(long.combine(notes("10 20"), plus), "0", "2")
+    == "a+10 0..1/2 of 0..1, a+20 1..3/2 of 1/2..3/2"
+  expect shown(long.mask(gate), "0", "2") == "a 1..3/2 of 1/2..3/2"
+  expect shown(long.opposite_mask(gate), "0", "2") == "a 0..1/2 of 0..1"
+}
+
 test "a very long event meets a very fast pattern at once" {
   long: Fraction = "1000000000000"
   colors = alternate([note("red"), note("green"), note("blue")]).fast(long)
@@ -411,4 +433,28 @@ test "a repeated chord that's over the limit comes whole at the span's start, an
   chord = stack([note("a"), note("b"), note("c")])
   expect batched(chord, "0", "2", 2) == "[a 0..1, b 0..1, c 0..1] then 1..2"
   expect batched(chord, "1/2", "2", 2) == "[] then 1..2"
+}
+
+test "a batch of an event that never begins is empty" {
+  backward = note("x").slow("2").every_nth(2, usual => usual.reversed(), including: 0)
+  expect shown(backward, "0", "2") == "x 0..1 of -1..1, x 1..2 of 0..2"
+  expect batched(backward, "0", "2", 1) == "[]"
+}
+
+test "a batch goes on from one version of a pattern to the other" {
+  expect batched(notes("a b c").every_nth(2, usual => usual.reversed()), "-1", "1", 4)
+    == "[c -1..-2/3, b -2/3..-1/3, a -1/3..0, a 0..1/3] then 1/3..1"
+}
+
+test "a batch keeps the meetings of one event together" {
+  chord_then_rest = sequence([stack([note("1"), note("2")]), silence()])
+  tune = notes("a b").combine_or(chord_then_rest, plus, fallback: "0")
+  expect batched(tune, "1/2", "2", 2) == "[b+0 1/2..1] then 1..2"
+  expect batched(tune, "1", "2", 2) == "[a+1 1..3/2, a+2 1..3/2] then 3/2..2"
+  expect batched(tune, "3/2", "2", 2) == "[b+0 3/2..2]"
+}
+
+test "a long event comes in one piece in a batch too" {
+  expect batched(sequence([note("x").slow("5000")]), "0", "10000", 1)
+    == "[x 0..5000] then 5000..10000"
 }

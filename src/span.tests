@@ -15,3 +15,8 @@ test "any Int numbers a cycle" {
   expect Span.cycle(-1) == Span("-1", "0")
   expect Span.cycle(Int.max_value()).end == "9223372036854775808"
 }
+
+test "the span between two times takes them in either order" {
+  expect Span.between("3/4", "-1/2") == Span("-1/2", "3/4")
+  expect Span.between("-1/2", "3/4") == Span("-1/2", "3/4")
+}
