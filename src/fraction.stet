@@ -2,7 +2,7 @@
 
 import big
 import ./gcd as divisors { gcd }
-import ./integer { Integer }
+import ./integer { Integer, LowestTerms, lowest_terms, small_lowest_terms }
 import ./rational { Rational, whole }
 
 // Always in lowest terms, so that `==` compares values. It isn't Ordered, because `<` would compare
@@ -36,7 +36,7 @@ pub fn Fraction.add(self, other: Fraction) -> Fraction {
   }
 
   if @short_terms() is some((a, b)) and other.short_terms() is some((c, d)) {
-    return from_short(a * d + c * b, b * d)
+    return from_lowest(small_lowest_terms(a * d + c * b, b * d))
   }
 
   @long_sum(other)
@@ -50,19 +50,22 @@ fn Fraction.long_sum(self, other: Fraction) -> Fraction {
     @bottom() * other.bottom(),
   )
 
-  (own, others, shared) = integer.lowest_terms(@denominator, other.denominator)
-  sum = @numerator.mul(others).add(other.numerator.mul(own))
-  (numerator, left, canceled) = integer.lowest_terms(sum, shared)
+  // The two fractions are a / (b * shared) and c / (d * shared).
+  (a, c) = (@numerator, other.numerator)
+  LowestTerms { top: b, bottom: d, common: shared } = lowest_terms(@denominator, other.denominator)
+
+  // So their sum is (a * d + c * b) / shared, divided by b * d.
+  over_shared = lowest_terms(a.mul(d).add(c.mul(b)), shared)
   proof divisors.sum_is_lowest(
-    @top(),
-    own.value(),
-    other.top(),
-    others.value(),
-    numerator.value(),
-    left.value(),
-    canceled.value(),
+    a.value(),
+    b.value(),
+    c.value(),
+    d.value(),
+    over_shared.top.value(),
+    over_shared.bottom.value(),
+    over_shared.common.value(),
   )
-  Fraction { numerator, denominator: own.mul(others).mul(left) }
+  Fraction { numerator: over_shared.top, denominator: b.mul(d).mul(over_shared.bottom) }
 }
 
 pub fn Fraction.sub(self, other: Fraction) -> Fraction {
@@ -91,7 +94,7 @@ pub fn Fraction.mul(self, other: Fraction) -> Fraction {
   }
 
   if @short_terms() is some((a, b)) and other.short_terms() is some((c, d)) {
-    return from_short(a * c, b * d)
+    return from_lowest(small_lowest_terms(a * c, b * d))
   }
 
   @long_product(other)
@@ -101,8 +104,8 @@ pub fn Fraction.mul(self, other: Fraction) -> Fraction {
 fn Fraction.long_product(self, other: Fraction) -> Fraction {
   claim result.is_ratio(@top() * other.top(), @bottom() * other.bottom())
 
-  (a, d, first) = integer.lowest_terms(@numerator, other.denominator)
-  (c, b, second) = integer.lowest_terms(other.numerator, @denominator)
+  LowestTerms { top: a, bottom: d, common: first } = lowest_terms(@numerator, other.denominator)
+  LowestTerms { top: c, bottom: b, common: second } = lowest_terms(other.numerator, @denominator)
   proof divisors.product_is_lowest(
     a.value(),
     b.value(),
@@ -219,13 +222,17 @@ fn reduced(numerator: Integer, denominator: Integer) -> Fraction {
   proved require denominator.value() != 0
   claim result.is_ratio(numerator.value(), denominator.value())
 
-  (top, bottom, _) = if denominator.sign() > 0 {
-    integer.lowest_terms(numerator, denominator)
+  if denominator.sign() > 0 {
+    from_lowest(lowest_terms(numerator, denominator))
   } else {
-    integer.lowest_terms(numerator.neg(), denominator.neg())
+    from_lowest(lowest_terms(numerator.neg(), denominator.neg()))
   }
+}
 
-  Fraction { numerator: top, denominator: bottom }
+inline fn from_lowest(take terms: LowestTerms) -> Fraction {
+  proved require terms.bottom.value() > 0 and gcd(terms.top.value(), terms.bottom.value()) == 1
+
+  Fraction { numerator: take terms.top, denominator: take terms.bottom }
 }
 
 // Nearly all terms are this short, and can be multiplied and added as Ints.
@@ -235,19 +242,6 @@ inline fn Fraction.short_terms(self) -> (Short, Short)? {
   claim if result is some((top, bottom)) { top == @top() and bottom == @bottom() }
 
   (try Short.of(try @numerator.to_int()), try Short.of(try @denominator.to_int()))
-}
-
-fn from_short(top: Int, bottom: Int) -> Fraction {
-  proved require top > -(1 << 63) and bottom > 0
-  claim result.is_ratio(top, bottom)
-
-  proof divisors.leaves_lowest_terms(top, bottom)
-  common = if bottom == 1 { 1 } else { divisors.of_small(top, bottom) }
-  if common == 1 {
-    return Fraction { numerator: Integer(top), denominator: Integer(bottom) }
-  }
-
-  Fraction { numerator: Integer(top / common), denominator: Integer(bottom / common) }
 }
 
 // The claims are written in these terms, whose numbers have no limit.

@@ -97,27 +97,43 @@ internal fn Integer.floor_div(self, divisor: Integer) -> Integer {
   Integer.from_big(division.quotient)
 }
 
-// Divides a numerator and a denominator by their greatest common factor, which is returned last.
-internal fn lowest_terms(top: Integer, bottom: Integer) -> (Integer, Integer, Integer) {
-  proved require bottom.value() > 0
-  claim result.1.value() > 0 and result.0.value() * bottom.value() == top.value() * result.1.value()
-  claim result.0.value() * result.2.value() == top.value()
-    and result.1.value() * result.2.value() == bottom.value()
-  claim result.2.value() > 0 and gcd(result.0.value(), result.1.value()) == 1
+// Two numbers that have been divided by `common`, which was their greatest common factor.
+internal data LowestTerms { top: Integer, bottom: Integer, common: Integer }
 
-  proof divisors.leaves_lowest_terms(top.value(), bottom.value())
+internal fn lowest_terms(top: Integer, bottom: Integer) -> LowestTerms {
+  proved require bottom.value() > 0
+  claim result.are_those_of(top.value(), bottom.value())
+
   if top.form is :small(a) and bottom.form is :small(b) and a > Int.min_value() {
-    common = divisors.of_small(a, b)
-    return (Integer(a / common), Integer(b / common), Integer(common))
+    return small_lowest_terms(a, b)
   }
 
+  proof divisors.leaves_lowest_terms(top.value(), bottom.value())
   (large_top, large_bottom) = (top.to_big(), bottom.to_big())
   common = divisors.of_large(large_top, large_bottom)
-  (
-    exact_quotient(large_top, common),
-    exact_quotient(large_bottom, common),
-    Integer.from_big(common),
-  )
+  LowestTerms {
+    top: exact_quotient(large_top, common),
+    bottom: exact_quotient(large_bottom, common),
+    common: Integer.from_big(common),
+  }
+}
+
+// Nearly every sum or product of fractions ends here, so it skips what it can.
+internal inline fn small_lowest_terms(top: Int, bottom: Int) -> LowestTerms {
+  proved require top > -(1 << 63) and bottom > 0
+  claim result.are_those_of(top, bottom)
+
+  proof divisors.leaves_lowest_terms(top, bottom)
+  common = if bottom == 1 { 1 } else { divisors.of_small(top, bottom) }
+  (low_top, low_bottom) = if common == 1 { (top, bottom) } else { (top / common, bottom / common) }
+  LowestTerms { top: Integer(low_top), bottom: Integer(low_bottom), common: Integer(common) }
+}
+
+internal spec fn LowestTerms.are_those_of(self, top: Int, bottom: Int) -> Bool {
+  @top.value() * @common.value() == top
+    and @bottom.value() * @common.value() == bottom
+    and @common.value() > 0
+    and gcd(@top.value(), @bottom.value()) == 1
 }
 
 fn exact_quotient(multiple: big.Integer, factor: big.Integer) -> Integer {

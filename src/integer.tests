@@ -15,7 +15,7 @@ test "arithmetic agrees with big integers where the form changes" {
       expect x.is_below(y) == (a.compare(b) < 0)
       if b.sign() > 0 {
         expect x.floor_div(y).to_big() == a.div_rem_floor(b)?.quotient
-        (top, bottom, common) = lowest_terms(x, y)
+        LowestTerms { top, bottom, common } = lowest_terms(x, y)
         expect bottom.mul(common) == y
         expect top.mul(y) == x.mul(bottom)
         expect top.to_big().magnitude.gcd(bottom.to_big().magnitude).to_u64() == 1
