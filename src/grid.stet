@@ -145,28 +145,28 @@ fn Grid.position_at(self, time: Fraction) -> Fraction {
 pub type Cycles { coming: Fraction, end: Fraction }
   claim @coming.is_whole()
 
-// The cycles that are still to come run from `first`, and stop short of `limit`.
+// The cycles that are still to come run from `first`. `after` is the one after the last.
 pub spec fn Cycles.first(self) -> Int { @coming.top() }
 
-pub spec fn Cycles.limit(self) -> Int { @last_instant().cycle() + 1 }
+pub spec fn Cycles.after(self) -> Int { @last_instant().cycle() + 1 }
 
 spec fn Cycles.last_instant(self) -> Instant {
   Instant { time: @end.value(), is_just_after: false }
 }
 
-pub spec fn Cycles.has(self, cycle: Int) -> Bool { @first() <= cycle < @limit() }
+pub spec fn Cycles.has(self, cycle: Int) -> Bool { @first() <= cycle < @after() }
 
 // Whether the cycles go on to the last one that some times touch on a grid.
 pub spec fn Cycles.covers(self, grid: Grid, times: Span) -> Bool {
   every instant: Instant {
-    if times.holds(instant) { grid.value().locate(instant).cycle() < @limit() }
+    if times.holds(instant) { grid.value().locate(instant).cycle() < @after() }
   }
 }
 
 pub Cycles is Iterator {
   fn next(edit self) -> Fraction? {
-    claim (result is none) == ((old self).first() >= (old self).limit())
-    claim @limit() == (old self).limit()
+    claim (result is none) == ((old self).first() >= (old self).after())
+    claim @after() == (old self).after()
     claim if result is some(cycle) {
       cycle.is_whole() and cycle.top() == (old self).first() and @first() == cycle.top() + 1
     } else {

@@ -8,7 +8,7 @@ fn values_at(pattern: Pattern<Int>, time: Fraction) -> Set<Int> {
   claim result.is_empty() != pattern.is_heard_at(time.value())
 
   span = Span(time, time.add(Fraction(1)))
-  var search = Search<Int> { pattern: proof_only(pattern), span, reach: :first_instant }
+  var search = Search<Int> { pattern: proof_only(pattern), span, coverage: :first_instant }
   search.collect(pattern, Integer(0), Grid.unit(), span)
   spec instant = timeline.just_after(time.value())
   prove span.holds(instant) by { rational.adding_increases(time.value(), whole(1)) }
@@ -50,11 +50,11 @@ fn slot_at<T: Owned + Copy>(slots: [Slot<T>], grid: Grid, cycle: Fraction, time:
   slots.partition_point(slot => grid.is_past(time, cycle.add(slot.start))) - 1
 }
 
-fn cut_short(window: Span, limit: Fraction) -> Span {
-  require window.start.is_before(limit)
+fn cut_short(window: Span, end: Fraction) -> Span {
+  require window.start.is_before(end)
   claim is_start_of(result, window)
 
-  if limit.is_before(window.end) { Span(window.start, limit) } else { window }
+  if end.is_before(window.end) { Span(window.start, end) } else { window }
 }
 
 fn Search.collect_masked(edit self, mask: Mask<T>, voice: Integer, grid: Grid, window: Span) {
@@ -62,7 +62,7 @@ fn Search.collect_masked(edit self, mask: Mask<T>, voice: Integer, grid: Grid, w
   proved require @numbers(voice, (at, value) => mask.main.has_voice(at, value))
   claim @has_added(old self, grid, window, sound => mask.plays(sound))
 
-  var main = Search<T> { pattern: @pattern, span: @span, reach: @reach, room: @room }
+  var main = Search<T> { pattern: @pattern, span: @span, coverage: @coverage, room: @room }
   main.collect(mask.main, voice, grid, window)
   if main.is_abandoned {
     @is_abandoned = true
@@ -106,7 +106,7 @@ fn Search.collect_combined(
   var main = Search<Int> {
     pattern: proof_only(combination.main),
     span: @span,
-    reach: @reach,
+    coverage: @coverage,
     room: @room,
   }
 

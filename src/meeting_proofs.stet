@@ -243,16 +243,16 @@ proof fn met_columns_give_all<T: Owned + Copy>(
   }
 }
 
-proof fn count_in_order(numbers: [Int], limit: Int, passes: fn(Int) -> Bool) {
-  require numbers.all_distinct(n => n), every n in numbers { 0 <= n < limit }
+proof fn count_in_order(numbers: [Int], bound: Int, passes: fn(Int) -> Bool) {
+  require numbers.all_distinct(n => n), every n in numbers { 0 <= n < bound }
   decreases numbers.size
-  claim numbers.count(passes) == range_list(0, limit).count(n => numbers.has(n) and passes(n))
+  claim numbers.count(passes) == range_list(0, bound).count(n => numbers.has(n) and passes(n))
 
   if numbers.last() is some(last) {
     earlier = numbers[..numbers.size - 1]
-    count_in_order(earlier, limit, passes)
+    count_in_order(earlier, bound, passes)
     count_differs_at(
-      range_list(0, limit),
+      range_list(0, bound),
       last,
       n => numbers.has(n) and passes(n),
       n => earlier.has(n) and passes(n),

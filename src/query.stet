@@ -6,14 +6,14 @@ part of cycles
 type Piece<T: Owned + Copy> { voice: Integer, event: Event<T> }
 
 // How much of its span a search has to cover.
-type Reach = whole_span | first_instant
+type Coverage = whole_span | first_instant
 
 // The pieces that a query of `span` has found so far, in `pattern`. It's abandoned if it has no
 // room for them, and then it has only some.
 type Search<T: Owned + Copy> {
   pattern: ProofOnly<Pattern<T>>,
   span: Span,
-  reach: Reach = :whole_span,
+  coverage: Coverage = :whole_span,
   room: Int? = none,
   found: List<Piece<T>> = [],
   is_abandoned: Bool = false,
@@ -61,7 +61,7 @@ fn Search.collect(edit self, pattern: Pattern<T>, voice: Integer, grid: Grid, wi
     return
   }
 
-  needed = if @reach == :first_instant { pattern.first_step(grid, window) } else { window }
+  needed = if @coverage == :first_instant { pattern.first_step(grid, window) } else { window }
   match pattern.node {
     :repeated(value) => @collect_repeats(value, voice, grid, needed)
     :stacked(layers) => @collect_layers(layers, voice, grid, needed)
@@ -183,8 +183,8 @@ fn Search.collect_slots(edit self, slots: [Slot<T>], voice: Integer, grid: Grid,
     )
 
     spec earlier = self
-    (first, limit) = slots_touching(slots, positions.start.sub(cycle), positions.end.sub(cycle))
-    for at in first..limit {
+    (first, after) = slots_touching(slots, positions.start.sub(cycle), positions.end.sub(cycle))
+    for at in first..after {
       invariant @has_added(
         earlier,
         grid,
@@ -198,7 +198,7 @@ fn Search.collect_slots(edit self, slots: [Slot<T>], voice: Integer, grid: Grid,
       @collect_slot(slots, at, cycle, voice.add(slots[at].voices_before), grid, window)
     }
 
-    proof other_slots_are_silent(slots, first, limit, cycle.top(), grid.value(), window.value())
+    proof other_slots_are_silent(slots, first, after, cycle.top(), grid.value(), window.value())
   }
 }
 
@@ -258,7 +258,7 @@ fn slot_times<T: Owned + Copy>(slots: [Slot<T>], at: Size, grid: Grid, cycle: Fr
 // This is looked up, since adding a long share to a long start is slow.
 fn slot_end<T: Owned + Copy>(slots: [Slot<T>], at: Size) -> Fraction {
   proved require fill_a_cycle(slots) and at < slots.size
-  claim result.value() == slots[at].limit()
+  claim result.value() == slots[at].end()
 
   if slots.get(at + 1) is some(next) { next.start } else { Fraction(1) }
 }
@@ -283,21 +283,21 @@ fn slots_touching<T: Owned + Copy>(slots: [Slot<T>], from: Fraction, to: Fractio
   proof slots_are_in_order(slots)
   var first: Size = 0, high = slots.size
   while first < high {
-    invariant every i in 0..first { not from.value().is_below(slots[i].limit()) }
-    invariant every i in high..slots.size { from.value().is_below(slots[i].limit()) }
+    invariant every i in 0..first { not from.value().is_below(slots[i].end()) }
+    invariant every i in high..slots.size { from.value().is_below(slots[i].end()) }
 
     middle = (first + high) / 2
     if from.is_before(slot_end(slots, middle)) { high = middle } else { first = middle + 1 }
   }
 
-  var limit = first
-  while limit < slots.size and slots[limit].start.is_before(to) {
-    invariant every i in first..limit { slots[i].start.value().is_below(to.value()) }
+  var after = first
+  while after < slots.size and slots[after].start.is_before(to) {
+    invariant every i in first..after { slots[i].start.value().is_below(to.value()) }
 
-    limit += 1
+    after += 1
   }
 
-  (first, limit)
+  (first, after)
 }
 
 fn Search.collect_rounds(

@@ -12,7 +12,7 @@ spec fn Event.follows_on(self, earlier: Event<T>) -> Bool {
 
 spec fn Search.carries_on(self, earlier: Search<T>) -> Bool {
   @span == earlier.span
-    and @reach == earlier.reach
+    and @coverage == earlier.coverage
     and identical(@pattern, earlier.pattern)
     and @room == earlier.room
     and (@is_abandoned or not earlier.is_abandoned)
@@ -21,7 +21,7 @@ spec fn Search.carries_on(self, earlier: Search<T>) -> Bool {
 // Whether the search has to be right about this instant.
 spec fn Search.answers_for(self, instant: Instant) -> Bool {
   not @is_abandoned
-    and (@reach == :whole_span or instant == timeline.just_after(@span.start.value()))
+    and (@coverage == :whole_span or instant == timeline.just_after(@span.start.value()))
 }
 
 // The numbers of voices can outgrow an `every` over Int, but not one over this.
@@ -177,7 +177,7 @@ proof fn cycle_lies_at<T: Owned + Copy>(timing: Timing, cycle: Int) {
 proof fn slot_has_two_ends<T: Owned + Copy>(slot: Slot<T>, cycle: Int) {
   spec (n, timing) = (whole(cycle), slot.timing(cycle))
   claim timing.time_at(n) == slot.start.value().plus(n)
-  claim timing.time_at(whole(cycle + 1)) == slot.limit().plus(n)
+  claim timing.time_at(whole(cycle + 1)) == slot.end().plus(n)
 
   (start, share) = (slot.start.value(), slot.share.value())
   prove timing.time_at(n) == start.plus(n) by {
@@ -186,7 +186,7 @@ proof fn slot_has_two_ends<T: Owned + Copy>(slot: Slot<T>, cycle: Int) {
     rational.commutes(n, start)
   }
 
-  prove timing.time_at(whole(cycle + 1)) == slot.limit().plus(n) by {
+  prove timing.time_at(whole(cycle + 1)) == slot.end().plus(n) by {
     rational.whole_numbers(cycle, 1)
     timing.advances(n, whole(1))
     rational.zero_and_one(share)
@@ -199,7 +199,7 @@ proof fn slot_has_two_ends<T: Owned + Copy>(slot: Slot<T>, cycle: Int) {
 proof fn slot_lies_between_its_ends<T: Owned + Copy>(slot: Slot<T>, cycle: Int, outer: Timing) {
   spec n = whole(cycle)
   claim outer.nest(slot.timing(cycle)).times(whole_cycle(cycle))
-    == outer.times(timeline.between(slot.start.value().plus(n), slot.limit().plus(n)))
+    == outer.times(timeline.between(slot.start.value().plus(n), slot.end().plus(n)))
 
   slot_has_two_ends(slot, cycle)
   outer.nests_time(slot.timing(cycle), n)
@@ -210,7 +210,7 @@ proof fn slot_lies_between_its_ends<T: Owned + Copy>(slot: Slot<T>, cycle: Int, 
 proof fn slot_holds_its_cycle<T: Owned + Copy>(slot: Slot<T>, cycle: Int, instant: Instant) {
   spec n = whole(cycle)
   claim (slot.timing(cycle).locate(instant).cycle() == cycle)
-    == (instant.is_past(slot.start.value().plus(n)) and not instant.is_past(slot.limit().plus(n)))
+    == (instant.is_past(slot.start.value().plus(n)) and not instant.is_past(slot.end().plus(n)))
 
   timing = slot.timing(cycle)
   slot_has_two_ends(slot, cycle)
@@ -226,7 +226,7 @@ proof fn slot_stays_in_place<T: Owned + Copy>(
   window: Interval,
   sound: Sound<T>,
 ) {
-  require not slot.start.value().is_below(whole(0)), not whole(1).is_below(slot.limit())
+  require not slot.start.value().is_below(whole(0)), not whole(1).is_below(slot.end())
   require window.holds(sound.instant)
   claim slot.plays(cycle, sound) == 0
     or (sound.instant.cycle() == cycle
@@ -239,14 +239,14 @@ proof fn slot_stays_in_place<T: Owned + Copy>(
     prove sound.instant.cycle() == cycle by {
       timeline.is_in_one_cycle(sound.instant, cycle)
       rational.sum_keeps_order(slot.start.value(), whole(0), n)
-      rational.sum_keeps_order(whole(1), slot.limit(), n)
+      rational.sum_keeps_order(whole(1), slot.end(), n)
       rational.whole_numbers(0, cycle)
       rational.whole_numbers(1, cycle)
     }
 
     rational.minus_undoes_plus(window.start, n)
     rational.minus_undoes_plus(window.end, n)
-    rational.sum_keeps_order(window.start.minus(n), slot.limit(), n)
+    rational.sum_keeps_order(window.start.minus(n), slot.end(), n)
     rational.sum_keeps_order(slot.start.value(), window.end.minus(n), n)
   }
 }
@@ -262,21 +262,21 @@ proof fn one_more_slot<T: Owned + Copy>(slots: [Slot<T>], first: Int, at: Int, c
 proof fn other_slots_are_silent<T: Owned + Copy>(
   slots: [Slot<T>],
   first: Int,
-  limit: Int,
+  after: Int,
   cycle: Int,
   timing: Timing,
   window: Interval,
 ) {
   spec own = timing.positions(window)
 
-  require fill_a_cycle(slots), 0 <= first <= limit <= slots.size
+  require fill_a_cycle(slots), 0 <= first <= after <= slots.size
   require every i, slot in slots {
-    (first <= i < limit) == slot.touches(own.start.minus(whole(cycle)), own.end.minus(whole(cycle)))
+    (first <= i < after) == slot.touches(own.start.minus(whole(cycle)), own.end.minus(whole(cycle)))
   }
 
   claim every sound: Sound<T> {
     if window.holds(sound.instant) {
-      slots_play(slots[first..limit], cycle, located(sound, timing))
+      slots_play(slots[first..after], cycle, located(sound, timing))
         == if timing.locate(sound.instant).cycle() == cycle {
           slots_play(slots, cycle, located(sound, timing))
         } else {
@@ -288,14 +288,14 @@ proof fn other_slots_are_silent<T: Owned + Copy>(
     timing.positions_hold(window, sound.instant)
     slots_are_in_order(slots)
     prove every i, slot in slots {
-      slot.plays(cycle, inside) == 0 or (inside.instant.cycle() == cycle and first <= i < limit)
+      slot.plays(cycle, inside) == 0 or (inside.instant.cycle() == cycle and first <= i < after)
     } by {
       slot_stays_in_place(slot, cycle, own, inside)
     }
 
     // So the slots on either side add nothing.
     prove slots_play(slots[..first], cycle, inside) == 0
-    prove slots_play(slots[limit..], cycle, inside) == 0
+    prove slots_play(slots[after..], cycle, inside) == 0
   }
 }
 

@@ -146,14 +146,14 @@ spec fn Pattern.voice_is_one(self, voice: Int, a: T, b: T) -> Bool {
   (if is_a or is_b { 0 <= voice < @voices.value() }) and (if is_a and is_b { identical(a, b) })
 }
 
-spec fn Slot.limit(self) -> Rational { @start.value().plus(@share.value()) }
+spec fn Slot.end(self) -> Rational { @start.value().plus(@share.value()) }
 
 spec fn Slot.touches(self, from: Rational, to: Rational) -> Bool {
-  from.is_below(@limit()) and @start.value().is_below(to)
+  from.is_below(@end()) and @start.value().is_below(to)
 }
 
 spec fn end_of<T: Owned + Copy>(slots: [Slot<T>]) -> Rational {
-  if slots.is_empty() { whole(0) } else { slots[slots.size - 1].limit() }
+  if slots.is_empty() { whole(0) } else { slots[slots.size - 1].end() }
 }
 
 // Each slot's time and voices start where those of the one before it stop.
@@ -179,16 +179,16 @@ spec fn total_weight<T: Owned + Copy>(items: [(Positive, Pattern<T>)]) -> Ration
 
 proof fn slots_are_in_order<T: Owned + Copy>(slots: [Slot<T>]) {
   require fill_a_cycle(slots)
-  claim every slot in slots { slot.start.value().is_below(slot.limit()) }
+  claim every slot in slots { slot.start.value().is_below(slot.end()) }
   claim every j in 0..slots.size {
-    every i in 0..j { not slots[j].start.value().is_below(slots[i].limit()) }
+    every i in 0..j { not slots[j].start.value().is_below(slots[i].end()) }
   }
 
   claim every slot in slots {
-    not slot.start.value().is_below(whole(0)) and not whole(1).is_below(slot.limit())
+    not slot.start.value().is_below(whole(0)) and not whole(1).is_below(slot.end())
   }
 
-  prove every slot in slots { slot.start.value().is_below(slot.limit()) } by {
+  prove every slot in slots { slot.start.value().is_below(slot.end()) } by {
     rational.adding_increases(slot.start.value(), slot.share.value())
   }
 
@@ -197,12 +197,12 @@ proof fn slots_are_in_order<T: Owned + Copy>(slots: [Slot<T>]) {
   }
 
   // No slot ends after the last one does.
-  prove every i, slot in slots { not whole(1).is_below(slot.limit()) } by {
+  prove every i, slot in slots { not whole(1).is_below(slot.end()) } by {
     ends_rise(slots, i + 1, slots.size)
   }
 
   prove every j in 0..slots.size {
-    every i in 0..j { not slots[j].start.value().is_below(slots[i].limit()) }
+    every i in 0..j { not slots[j].start.value().is_below(slots[i].end()) }
   } by {
     ends_rise(slots, i + 1, j)
   }
