@@ -477,7 +477,7 @@ pub fn Pattern.query(self, span: Span) -> List<Event<T>> {
     times_shown(result, sound) == if span.holds(sound.instant) { @plays(sound) } else { 0 }
   }
 
-  @search(span, none).into_events()
+  @search(span).into_events()
 }
 
 // The events that begin in a span, which are the ones for a player to start.
@@ -537,10 +537,9 @@ pub fn Pattern.batch(self, span: Span, limit: Limit) -> Batch<T> {
       invariant found.comes_before(rest, span) and found.are_those_of(self)
 
       window = cut_short(rest, first.start.add(distance))
-      search = @search(window, room)
 
-      // That was too much to hold at once, so start small again.
-      if search.is_abandoned { break }
+      // If that's too much to hold at once, start small again.
+      search = @search_with_room(window, :whole_span, room) catch OutOfRoom {} { break }
 
       proof one_more_window(self, found, search)
       found.extend(search)

@@ -8,14 +8,12 @@ fn values_at(pattern: Pattern<Int>, time: Fraction) -> Set<Int> {
   claim result.is_empty() != pattern.is_heard_at(time.value())
 
   span = Span(time, time.add(Fraction(1)))
-  var search = Search<Int> { pattern: proof_only(pattern), span, coverage: :first_instant }
-  search.collect(pattern, Integer(0), Grid.unit(), span)
+  search = pattern.search(span, :first_instant)
   spec instant = timeline.just_after(time.value())
   prove span.holds(instant) by { rational.adding_increases(time.value(), whole(1)) }
   prove every sound: Sound<Int> {
     if sound.instant == instant { pieces_shown(search.found, sound) == pattern.plays(sound) }
   } by {
-    timeline.unchanged_moves_nothing(sound.whole, sound.instant)
     prove search.count(sound) == pattern.plays(sound)
   }
 
@@ -57,17 +55,44 @@ fn cut_short(window: Span, end: Fraction) -> Span {
   if end.is_before(window.end) { Span(window.start, end) } else { window }
 }
 
+// Searches a main pattern by itself, so that its events can be looked at before any is added.
+fn Search.search_main<T: Owned + Copy, U: Owned + Copy>(
+  self,
+  main: Pattern<U>,
+  grid: Grid,
+  window: Span,
+) -> Search<U> fails OutOfRoom {
+  proved require window.is_inside(@span)
+  claim if fails { @room is not none }
+  claim if succeeds { identical(result.pattern, main) and result.span == @span }
+  claim if succeeds {
+    every sound: Sound<U> {
+      if @answers_for(sound.instant) {
+        result.count(sound)
+          == if window.holds(sound.instant) { main.plays(located(sound, grid.value())) } else { 0 }
+      }
+    }
+  }
+
+  var search = Search<U> {
+    pattern: proof_only(main),
+    span: @span,
+    coverage: @coverage,
+    room: @room,
+  }
+
+  search.collect(main, Integer(0), grid, window)
+  search
+}
+
 fn Search.collect_masked(edit self, mask: Mask<T>, voice: Integer, grid: Grid, window: Span) {
   proved require window.is_inside(@span)
   proved require @numbers(voice, (at, value) => mask.main.has_voice(at, value))
-  claim @has_added(old self, grid, window, sound => mask.plays(sound))
-
-  var main = Search<T> { pattern: @pattern, span: @span, coverage: @coverage, room: @room }
-  main.collect(mask.main, voice, grid, window)
-  if main.is_abandoned {
-    @is_abandoned = true
-    return
+  claim if succeeds {
+    @has_added(old self, grid, window, sound => mask.plays(sound))
   }
+
+  main = @search_main(mask.main, grid, window)
 
   // The second is only asked once about an event that comes in many pieces.
   var verdicts = Map<Fraction, Bool>()
@@ -82,7 +107,9 @@ fn Search.collect_masked(edit self, mask: Mask<T>, voice: Integer, grid: Grid, w
 
     proof one_more_piece(main.found, done)
     start = grid.positions(piece.event.whole).start
-    if verdicts.get_or_insert_by(start, () => mask.lets_through(start)) { @add(piece) }
+    if verdicts.get_or_insert_by(start, () => mask.lets_through(start)) {
+      @add_event(voice.add(piece.voice), piece.event)
+    }
   }
 }
 
@@ -101,23 +128,12 @@ fn Search.collect_combined(
 ) {
   proved require window.is_inside(@span)
   proved require @numbers(voice, (at, value) => combination.holds(at, value))
-  claim @has_added(old self, grid, window, sound => combination.plays(sound))
-
-  var main = Search<Int> {
-    pattern: proof_only(combination.main),
-    span: @span,
-    coverage: @coverage,
-    room: @room,
-  }
-
-  main.collect(combination.main, Integer(0), grid, window)
-  if main.is_abandoned {
-    @is_abandoned = true
-    return
+  claim if succeeds {
+    @has_added(old self, grid, window, sound => combination.plays(sound))
   }
 
   // The pieces are joined first, so that the second is only asked once about each event.
-  events = main.into_events()
+  events = @search_main(combination.main, grid, window).into_events()
 
   // They're just what the main pattern plays.
   prove every sound: Sound<Int> {
@@ -137,8 +153,6 @@ fn Search.collect_combined(
       @count(sound)
         == (old self).count(sound) + combination.given_by(events[..done], grid.value(), sound)
     }
-
-    if @is_abandoned { return }
 
     @add_meetings(combination, voice, grid, event)
     proof one_more_main_event(combination, events, done, grid.value())
@@ -175,8 +189,11 @@ fn Search.add_meetings(
   proved require event.is_visible_in(@span)
   proved require @numbers(voice, (at, value) => combination.holds(at, value))
   claim @carries_on(old self)
-  claim every sound: Sound<T> {
-    @count(sound) == (old self).count(sound) + combination.given_by_one(event, grid.value(), sound)
+  claim if succeeds {
+    every sound: Sound<T> {
+      @count(sound)
+        == (old self).count(sound) + combination.given_by_one(event, grid.value(), sound)
+    }
   }
 
   Event { value: row, whole, part } = event
@@ -197,12 +214,7 @@ fn Search.add_meetings(
     proof one_more_column(combination, row, columns, done)
     cell = combination.cell_at(row, column)
     if combination.cells[cell] is some(value) {
-      piece = Piece { voice: voice.add(Integer(cell)), event: Event { value, whole, part } }
-
-      // The proof needs this step if T is ().
-      spec only = Voice { number: piece.voice.value(), value: piece.event.value }
-      prove @pattern.has_voice(only.number, only.value)
-      @add(piece)
+      @add_event(voice.add(Integer(cell)), Event { value, whole, part })
     }
   }
 

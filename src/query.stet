@@ -8,27 +8,33 @@ type Piece<T: Owned + Copy> { voice: Integer, event: Event<T> }
 // How much of its span a search has to cover.
 type Coverage = whole_span | first_instant
 
-// The pieces that a query of `span` has found so far, in `pattern`. It's abandoned if it has no
-// room for them, and then it has only some.
+// The pieces that a search of `span` has found so far, in `pattern`. It may hold as many as `room`.
 type Search<T: Owned + Copy> {
   pattern: ProofOnly<Pattern<T>>,
   span: Span,
-  coverage: Coverage = :whole_span,
-  room: Int? = none,
+  coverage: Coverage,
+  room: Int?,
   found: List<Piece<T>> = [],
-  is_abandoned: Bool = false,
 }
-  claim if @is_abandoned { @room is not none }
   claim every piece in @found { piece.is_from(@pattern, @span) }
-
-fn Pattern.search(self, span: Span, room: Int?) -> Search<T> {
-  claim result.span == span and result.room == room
-  claim every sound: Sound<T> {
-    result.is_abandoned
-      or result.count(sound) == if span.holds(sound.instant) { @plays(sound) } else { 0 }
+  claim every method {
+    if fails { (old self).room is not none }
   }
 
-  var search = Search<T> { pattern: proof_only(self), span, room }
+// A search fails with this if it finds more pieces than it has room for.
+type OutOfRoom {}
+
+// Searches a span, however much there is to find.
+fn Pattern.search(self, span: Span, coverage: Coverage = :whole_span) -> Search<T> {
+  claim result.is_of(self, span, coverage)
+
+  @search_with_room(span, coverage, none) catch OutOfRoom {} { panic("its room had no bound") }
+}
+
+fn Pattern.search_with_room(self, span: Span, coverage: Coverage, room: Int?) -> Search<T> {
+  claim if fails { room is not none } else { result.is_of(self, span, coverage) }
+
+  var search = Search<T> { pattern: proof_only(self), span, coverage, room }
 
   // A user's proof needs these three steps if T is itself a pattern.
   prove every sound: Sound<T> { search.count(sound) == 0 }
@@ -38,8 +44,9 @@ fn Pattern.search(self, span: Span, room: Int?) -> Search<T> {
 
   search.collect(self, Integer(0), Grid.unit(), span)
   prove every sound: Sound<T> {
-    search.is_abandoned
-      or search.count(sound) == if span.holds(sound.instant) { @plays(sound) } else { 0 }
+    if search.answers_for(sound.instant) {
+      search.count(sound) == if span.holds(sound.instant) { @plays(sound) } else { 0 }
+    }
   }
 
   search
@@ -51,9 +58,9 @@ fn Pattern.search(self, span: Span, room: Int?) -> Search<T> {
 fn Search.collect(edit self, pattern: Pattern<T>, voice: Integer, grid: Grid, window: Span) {
   proved require window.is_inside(@span)
   proved require @numbers(voice, (at, value) => pattern.has_voice(at, value))
-  claim @has_added(old self, grid, window, sound => pattern.plays(sound))
-
-  if @is_abandoned { return }
+  claim if succeeds {
+    @has_added(old self, grid, window, sound => pattern.plays(sound))
+  }
 
   // Otherwise a long or very fast silence would be searched cycle by cycle.
   if pattern.voices == Integer(0) {
@@ -80,12 +87,12 @@ fn Search.collect(edit self, pattern: Pattern<T>, voice: Integer, grid: Grid, wi
 fn Search.collect_repeats(edit self, value: T, voice: Integer, grid: Grid, window: Span) {
   proved require window.is_inside(@span)
   proved require @numbers(voice, (at, own) => at == 0 and identical(value, own))
-  claim @has_added(old self, grid, window, sound => repeat_plays(value, sound))
+  claim if succeeds {
+    @has_added(old self, grid, window, sound => repeat_plays(value, sound))
+  }
 
   for cycle in grid.cycles(window) {
     invariant @has_reached(_rest, old self, grid, window, sound => repeat_plays(value, sound))
-
-    if @is_abandoned { return }
 
     proof cycle_lies_at<T>(grid.value(), cycle.top())
     whole = grid.cycle_times(cycle)
@@ -93,32 +100,25 @@ fn Search.collect_repeats(edit self, value: T, voice: Integer, grid: Grid, windo
   }
 }
 
-fn Search.add_event(edit self, voice: Integer, take event: Event<T>) {
+fn Search.add_event(edit self, take voice: Integer, take event: Event<T>) {
   proved require event.is_visible_in(@span)
   proved require @numbers(voice, (at, own) => at == 0 and identical(event.value, own))
   claim @carries_on(old self)
-  claim every sound: Sound<T> {
-    @count(sound) == (old self).count(sound) + Int((old event).shows(sound))
+  claim if succeeds {
+    every sound: Sound<T> {
+      @count(sound) == (old self).count(sound) + Int((old event).shows(sound))
+    }
   }
 
-  piece = Piece { voice: copy voice, event }
+  if @room is some(most) and @found.size >= most { fail OutOfRoom {} }
+
+  piece = Piece { voice, event }
 
   // A user's proof needs this step if T is ().
-  spec only = Voice { number: voice.value(), value: piece.event.value }
+  spec only = Voice { number: piece.voice.value(), value: piece.event.value }
   prove @pattern.has_voice(only.number, only.value)
-  @add(piece)
-}
-
-fn Search.add(edit self, take piece: Piece<T>) {
-  proved require piece.is_from(@pattern, @span)
-  claim @carries_on(old self)
-  claim every sound: Sound<T> {
-    @count(sound) == (old self).count(sound) + Int(piece.event.shows(sound))
-  }
-
   proof one_more_piece(@found + [piece], @found.size)
   @found.push(piece)
-  if @room is some(most) and @found.size > most { @is_abandoned = true }
 }
 
 fn Search.collect_layers(
@@ -130,7 +130,9 @@ fn Search.collect_layers(
 ) {
   proved require window.is_inside(@span)
   proved require @numbers(voice, (at, value) => layers_have_voice(layers, at, value))
-  claim @has_added(old self, grid, window, sound => layers_play(layers, sound))
+  claim if succeeds {
+    @has_added(old self, grid, window, sound => layers_play(layers, sound))
+  }
 
   var layer_voice = copy voice
   for at, layer in layers {
@@ -152,12 +154,12 @@ fn Search.collect_backward(
 ) {
   proved require window.is_inside(@span)
   proved require @numbers(voice, (at, value) => pattern.has_voice(at, value))
-  claim @has_added(old self, grid, window, sound => pattern.plays(mirrored(sound)))
+  claim if succeeds {
+    @has_added(old self, grid, window, sound => pattern.plays(mirrored(sound)))
+  }
 
   for cycle in grid.cycles(window) {
     invariant @has_reached(_rest, old self, grid, window, sound => pattern.plays(mirrored(sound)))
-
-    if @is_abandoned { return }
 
     proof cycle_lies_at<T>(grid.value(), cycle.top())
     proof nesting_locates_twice<T>(grid.value(), timeline.mirror(cycle.top()))
@@ -170,7 +172,9 @@ fn Search.collect_backward(
 fn Search.collect_slots(edit self, slots: [Slot<T>], voice: Integer, grid: Grid, window: Span) {
   proved require window.is_inside(@span) and fill_a_cycle(slots)
   proved require @numbers(voice, (at, value) => slots_have_voice(slots, at, value))
-  claim @has_added(old self, grid, window, sound => slots_play(slots, sound.instant.cycle(), sound))
+  claim if succeeds {
+    @has_added(old self, grid, window, sound => slots_play(slots, sound.instant.cycle(), sound))
+  }
 
   positions = grid.positions(window)
   for cycle in grid.cycles(window) {
@@ -192,8 +196,6 @@ fn Search.collect_slots(edit self, slots: [Slot<T>], voice: Integer, grid: Grid,
         sound => slots_play(slots[first..at], cycle.top(), sound),
       )
 
-      if @is_abandoned { return }
-
       proof one_more_slot(slots, first, at, cycle.top())
       @collect_slot(slots, at, cycle, voice.add(slots[at].voices_before), grid, window)
     }
@@ -214,7 +216,9 @@ fn Search.collect_slot(
   proved require window.is_inside(@span) and fill_a_cycle(slots) and at < slots.size
   proved require cycle.is_whole()
   proved require @numbers(voice, (number, value) => slots[at].item.has_voice(number, value))
-  claim @has_added(old self, grid, window, sound => slots[at].plays(cycle.top(), sound))
+  claim if succeeds {
+    @has_added(old self, grid, window, sound => slots[at].plays(cycle.top(), sound))
+  }
 
   slot = slots[at]
   if slot.item.voices == Integer(0) {
@@ -309,7 +313,9 @@ fn Search.collect_rounds(
 ) {
   proved require window.is_inside(@span)
   proved require @numbers(voice, (at, value) => variation.has_voice(at, value))
-  claim @has_added(old self, grid, window, sound => variation.plays(sound))
+  claim if succeeds {
+    @has_added(old self, grid, window, sound => variation.plays(sound))
+  }
 
   Variation { start, period, changed, usual } = variation
   rounds = grid.nest(Grid(Fraction(start), Fraction(period)))
@@ -326,8 +332,6 @@ fn Search.collect_rounds(
                 }
       }
     }
-
-    if @is_abandoned { return }
 
     proof round_has_two_parts(variation, grid.value(), round.top())
     switch = round.add(Fraction(1, period))

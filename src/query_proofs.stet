@@ -15,13 +15,20 @@ spec fn Search.carries_on(self, earlier: Search<T>) -> Bool {
     and @coverage == earlier.coverage
     and identical(@pattern, earlier.pattern)
     and @room == earlier.room
-    and (@is_abandoned or not earlier.is_abandoned)
 }
 
 // Whether the search has to be right about this instant.
 spec fn Search.answers_for(self, instant: Instant) -> Bool {
-  not @is_abandoned
-    and (@coverage == :whole_span or instant == timeline.just_after(@span.start.value()))
+  @coverage == :whole_span or instant == timeline.just_after(@span.start.value())
+}
+
+// Whether the search has found just what the pattern plays, in all that it had to cover of `span`.
+spec fn Search.is_of(self, pattern: Pattern<T>, span: Span, coverage: Coverage) -> Bool {
+  @span == span and @coverage == coverage and every sound: Sound<T> {
+    if @answers_for(sound.instant) {
+      @count(sound) == if span.holds(sound.instant) { pattern.plays(sound) } else { 0 }
+    }
+  }
 }
 
 // The numbers of voices can outgrow an `every` over Int, but not one over this.
