@@ -10,12 +10,13 @@ part src/meeting_proofs
 part src/query
 part src/query_proofs
 part src/shape
+part src/slots
 
 import ./src/fraction { is_less }
-import ./src/grid { Cycles, Grid }
+import ./src/grid { Cycles, Grid, Place }
 import ./src/integer { Integer }
 import ./src/rational { whole }
-import ./src/span
+import ./src/span { cut_short, is_start_of }
 import ./src/timeline { Timing, whole_cycle }
 
 pub type Fraction = fraction.Fraction
@@ -60,14 +61,6 @@ type Node<T: Owned + Copy> =
   | varied(Variation<T>)
   | masked(Mask<T>)
   | combined(Combination<T>)
-
-// The part of every cycle that one item gets. A node's slots are in order, and cover 0 to 1.
-type Slot<T: Owned + Copy> {
-  start: Fraction,
-  share: Positive,
-  item: Pattern<T>,
-  voices_before: Integer,
-}
 
 // Time is cut into rounds of `period` cycles, one of which starts at the cycle `start`. Each round
 // has one cycle of `changed`, and then goes on with `usual`.

@@ -25,26 +25,28 @@ fn Stretch.fit<T: Owned + Copy>(edit self, pattern: Pattern<T>, grid: Grid) {
   if pattern.voices == Integer(0) { return }
 
   match pattern.node {
-    :repeated(_) => @stop_with(grid.cycle_times(grid.cycle_at(@span.start)))
+    :repeated(_) => @stop_with(grid.cycle_times(grid.place_at(@span.start).cycle()))
     :stacked(layers) => for layer in layers { @fit(layer, grid) }
     :divided(slots) => {
-      cycle = grid.cycle_at(@span.start)
-      at = slot_at(slots, grid, cycle, @span.start)
-      @stop_with(slot_times(slots, at, grid, cycle))
+      place = grid.place_at(@span.start)
+      cycle = place.cycle()
+      at = slot_at(slots, place.within(cycle))
       slot = slots[at]
-      if slot.item.node is not :repeated(_) { @fit(slot.item, grid.nest(slot.grid(cycle))) }
+      @stop_with(slot_times(slots, at, grid, cycle))
+      if slot.plain_value() is none { @fit(slot.item, grid.nest(slot.grid(cycle))) }
     }
     :retimed(timing, inner) => @fit(inner, grid.nest(timing))
     :reversed(inner) => {
-      cycle = grid.cycle_at(@span.start)
+      cycle = grid.place_at(@span.start).cycle()
       @stop_with(grid.cycle_times(cycle))
       @fit(inner, grid.mirrored(cycle))
     }
     :varied(Variation { start, period, changed, usual }) => {
       rounds = grid.nest(Grid(Fraction(start), Fraction(period)))
-      round = rounds.cycle_at(@span.start)
+      place = rounds.place_at(@span.start)
+      round = place.cycle()
       switch = round.add(Fraction(1, period))
-      is_usual = rounds.is_past(@span.start, switch)
+      is_usual = place.is_past(switch)
       @stop_with(rounds.times(switch, if is_usual { round.add(Fraction(1)) } else { round }))
       @fit(if is_usual { usual } else { changed }, grid)
     }

@@ -114,20 +114,9 @@ pub fn Grid.cycles(self, times: Span) -> Cycles {
   Cycles { coming: positions.start.floor(), end: positions.end }
 }
 
-// The number of the cycle that's playing just after a time.
-pub fn Grid.cycle_at(self, time: Fraction) -> Fraction {
-  claim result.is_whole()
-
-  cycle = @position_at(time).floor()
-  proof rational.whole_numbers(1, -1)
-  proof rational.whole_numbers(cycle.top(), -1)
-  if @is_past(time, cycle) { cycle } else { cycle.sub(Fraction(1)) }
-}
-
-// Whether the position is above `position` just after a time. If they coincide, that depends on
-// which way the grid runs.
-pub fn Grid.is_past(self, time: Fraction, position: Fraction) -> Bool {
-  time.is_before(@time_at(position)) != @length.is_positive()
+// Where the grid has got to just after a time.
+pub fn Grid.place_at(self, time: Fraction) -> Place {
+  Place { position: @position_at(time), is_rising: @length.is_positive() }
 }
 
 fn Grid.time_at(self, position: Fraction) -> Fraction {
@@ -140,6 +129,35 @@ fn Grid.position_at(self, time: Fraction) -> Fraction {
   claim result.value() == @value().position_at(time.value())
 
   time.sub(@origin).div(@length)
+}
+
+// The instant just above a position, or just below it if the positions are falling.
+pub data Place { position: Fraction, is_rising: Bool }
+
+pub spec fn Place.value(self) -> Instant {
+  Instant { time: @position.value(), is_just_after: @is_rising }
+}
+
+// Whether the place is above `position`.
+pub fn Place.is_past(self, position: Fraction) -> Bool {
+  claim result == @value().is_past(position.value())
+
+  if @is_rising { not @position.is_before(position) } else { position.is_before(@position) }
+}
+
+// The number of the cycle that the place is in.
+pub fn Place.cycle(self) -> Fraction {
+  claim result.is_whole()
+
+  cycle = @position.floor()
+  proof rational.whole_numbers(1, -1)
+  proof rational.whole_numbers(cycle.top(), -1)
+  if @is_past(cycle) { cycle } else { cycle.sub(Fraction(1)) }
+}
+
+// The same place, counted from the start of a cycle.
+pub fn Place.within(self, cycle: Fraction) -> Place {
+  Place { position: @position.sub(cycle), is_rising: @is_rising }
 }
 
 pub type Cycles { coming: Fraction, end: Fraction }

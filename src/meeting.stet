@@ -36,23 +36,12 @@ fn Pattern.first_step(self, grid: Grid, window: Span) -> Span {
 
   if @node is :stacked(_) | :retimed(..) | :masked(_) | :combined(_) { return window }
 
-  cycle = grid.cycle_at(window.start)
+  place = grid.place_at(window.start)
+  cycle = place.cycle()
   :divided(slots) = @node else return cut_short(window, grid.cycle_times(cycle).end)
-  cut_short(window, slot_times(slots, slot_at(slots, grid, cycle, window.start), grid, cycle).end)
-}
-
-// The slot that's playing just after a time, which is in `cycle`.
-fn slot_at<T: Owned + Copy>(slots: [Slot<T>], grid: Grid, cycle: Fraction, time: Fraction) -> Size {
-  claim result < slots.size
-
-  slots.partition_point(slot => grid.is_past(time, cycle.add(slot.start))) - 1
-}
-
-fn cut_short(window: Span, end: Fraction) -> Span {
-  require window.start.is_before(end)
-  claim is_start_of(result, window)
-
-  if end.is_before(window.end) { Span(window.start, end) } else { window }
+  at = slot_at(slots, place.within(cycle))
+  if at == slots.size { panic("the slots fill the cycle") }
+  cut_short(window, slot_times(slots, at, grid, cycle).end)
 }
 
 // Searches a main pattern by itself, so that its events can be looked at before any is added.

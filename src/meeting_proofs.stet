@@ -2,12 +2,6 @@
 
 part of cycles
 
-spec fn is_start_of(short: Span, long: Span) -> Bool {
-  short.start.value() == long.start.value()
-    and short.has_time() == long.has_time()
-    and short.is_inside(long)
-}
-
 // The full extents that an event could have at an instant. `plays` needs them in a list, because it
 // can't call itself for every interval that there is.
 spec fn Pattern.possible_extents(self, instant: Instant) -> [Interval] {

@@ -239,69 +239,13 @@ fn Search.collect_slot(
 
   part = whole.overlap(window) else return
 
-  // A plain value fills its slot. If the share is long, its grid would be most of the work.
-  if slot.item.node is :repeated(value) {
+  if slot.plain_value() is some(value) {
     // Without this step, the proof takes a long search.
     prove every sound: Sound<T> { slot.item.plays(sound) == repeat_plays(value, sound) }
     @add_event(voice, Event { value, whole, part })
   } else {
     @collect(slot.item, voice, grid.nest(slot.grid(cycle)), part)
   }
-}
-
-// The time that a slot takes up in one cycle.
-fn slot_times<T: Owned + Copy>(slots: [Slot<T>], at: Size, grid: Grid, cycle: Fraction) -> Span {
-  proved require fill_a_cycle(slots) and at < slots.size and cycle.is_whole()
-  claim result.value()
-    == grid.value().nest(slots[at].timing(cycle.top())).times(whole_cycle(cycle.top()))
-
-  proof slot_lies_between_its_ends(slots[at], cycle.top(), grid.value())
-  grid.times(slots[at].start.add(cycle), slot_end(slots, at).add(cycle))
-}
-
-// This is looked up, since adding a long share to a long start is slow.
-fn slot_end<T: Owned + Copy>(slots: [Slot<T>], at: Size) -> Fraction {
-  proved require fill_a_cycle(slots) and at < slots.size
-  claim result.value() == slots[at].end()
-
-  if slots.get(at + 1) is some(next) { next.start } else { Fraction(1) }
-}
-
-// In cycle n, the slot holds the item's own cycle n.
-fn Slot.grid(self, cycle: Fraction) -> Grid {
-  proved require cycle.is_whole()
-  claim result.value() == @timing(cycle.top())
-
-  Grid(cycle.add(@start).sub(cycle.mul(@share)), @share)
-}
-
-// A binary search, so that a short query of a long sequence stays cheap. It returns the index of
-// the first slot that touches `from..to`, and the index after the last.
-fn slots_touching<T: Owned + Copy>(slots: [Slot<T>], from: Fraction, to: Fraction) -> (Size, Size) {
-  proved require fill_a_cycle(slots)
-  claim result.0 <= result.1 <= slots.size
-  claim every i, slot in slots {
-    (result.0 <= i < result.1) == slot.touches(from.value(), to.value())
-  }
-
-  proof slots_are_in_order(slots)
-  var first: Size = 0, high = slots.size
-  while first < high {
-    invariant every i in 0..first { not from.value().is_below(slots[i].end()) }
-    invariant every i in high..slots.size { from.value().is_below(slots[i].end()) }
-
-    middle = (first + high) / 2
-    if from.is_before(slot_end(slots, middle)) { high = middle } else { first = middle + 1 }
-  }
-
-  var after = first
-  while after < slots.size and slots[after].start.is_before(to) {
-    invariant every i in first..after { slots[i].start.value().is_below(to.value()) }
-
-    after += 1
-  }
-
-  (first, after)
 }
 
 fn Search.collect_rounds(

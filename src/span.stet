@@ -60,6 +60,14 @@ pub fn Span.overlap(self, other: Span) -> Span? {
   if start.is_before(end) { Span { start, end } } else { none }
 }
 
+// The part of a span that comes before `end`. It isn't a method, so that users can't call it.
+pub fn cut_short(span: Span, end: Fraction) -> Span {
+  require span.start.is_before(end)
+  claim is_start_of(result, span)
+
+  if end.is_before(span.end) { Span(span.start, end) } else { span }
+}
+
 pub Span is Shown {
   fn text(self) -> Text { "{@start}..{@end}" }
 }
@@ -73,6 +81,12 @@ pub spec fn Span.includes(self, time: Fraction) -> Bool {
 }
 
 pub spec fn Span.has_time(self) -> Bool { is_less(@start, @end) }
+
+pub spec fn is_start_of(short: Span, long: Span) -> Bool {
+  short.start.value() == long.start.value()
+    and short.has_time() == long.has_time()
+    and short.is_inside(long)
+}
 
 pub spec fn Span.is_inside(self, outer: Span) -> Bool {
   not is_less(@start, outer.start) and not is_less(outer.end, @end)
