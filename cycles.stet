@@ -9,8 +9,10 @@ part src/meeting
 part src/meeting_proofs
 part src/query
 part src/query_proofs
+part src/rounds
 part src/shape
 part src/slots
+part src/step
 
 import ./src/fraction { is_less }
 import ./src/grid { Cycles, Grid, Place }
@@ -61,15 +63,6 @@ type Node<T: Owned + Copy> =
   | varied(Variation<T>)
   | masked(Mask<T>)
   | combined(Combination<T>)
-
-// Time is cut into rounds of `period` cycles, one of which starts at the cycle `start`. Each round
-// has one cycle of `changed`, and then goes on with `usual`.
-type Variation<T: Owned + Copy> {
-  start: Int,
-  period: Period,
-  changed: Pattern<T>,
-  usual: Pattern<T>,
-}
 
 // Plays the events of `main` that meet something in `second`, or just the others. The second's
 // values don't matter, and have been replaced so that their type needn't be known.

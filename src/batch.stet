@@ -5,62 +5,6 @@ part of cycles
 // How many pieces a batch's search may hold, however small the batch and the pattern are.
 const least_room = 1000
 
-// Some time in which no part of a pattern moves on to another cycle, slot or version. So nothing
-// begins in it, except at its very start. `parts` says how many are playing there.
-type Stretch { span: Span, parts: Int = 0 }
-
-fn Pattern.first_stretch(self, span: Span) -> Stretch {
-  claim is_start_of(result.span, span)
-
-  var stretch = Stretch { span }
-  stretch.fit(self, Grid.unit())
-  stretch
-}
-
-// allow(may-not-terminate): each call is for a smaller part of a pattern that the caller built.
-fn Stretch.fit<T: Owned + Copy>(edit self, pattern: Pattern<T>, grid: Grid) {
-  claim is_start_of(@span, old @span)
-
-  @parts += 1
-  if pattern.voices == Integer(0) { return }
-
-  match pattern.node {
-    :repeated(_) => @stop_with(grid.cycle_times(grid.place_at(@span.start).cycle()))
-    :stacked(layers) => for layer in layers { @fit(layer, grid) }
-    :divided(slots) => {
-      place = grid.place_at(@span.start)
-      cycle = place.cycle()
-      at = slot_at(slots, place.within(cycle))
-      slot = slots[at]
-      @stop_with(slot_times(slots, at, grid, cycle))
-      if slot.plain_value() is none { @fit(slot.item, grid.nest(slot.grid(cycle))) }
-    }
-    :retimed(timing, inner) => @fit(inner, grid.nest(timing))
-    :reversed(inner) => {
-      cycle = grid.place_at(@span.start).cycle()
-      @stop_with(grid.cycle_times(cycle))
-      @fit(inner, grid.mirrored(cycle))
-    }
-    :varied(Variation { start, period, changed, usual }) => {
-      rounds = grid.nest(Grid(Fraction(start), Fraction(period)))
-      place = rounds.place_at(@span.start)
-      round = place.cycle()
-      switch = round.add(Fraction(1, period))
-      is_usual = place.is_past(switch)
-      @stop_with(rounds.times(switch, if is_usual { round.add(Fraction(1)) } else { round }))
-      @fit(if is_usual { usual } else { changed }, grid)
-    }
-    :masked(mask) => @fit(mask.main, grid)
-    :combined(combination) => @fit(combination.main, grid)
-  }
-}
-
-fn Stretch.stop_with(edit self, step: Span) {
-  claim is_start_of(@span, old @span)
-
-  @span = cut_short(@span, step.end)
-}
-
 // The beginnings in `span`, which is the time that a batch has been through so far, in order.
 type Beginnings<T: Owned + Copy> {
   span: Span,

@@ -72,6 +72,20 @@ pub fn Grid.times(self, from: Fraction, to: Fraction) -> Span {
   Span.between(@time_at(from), @time_at(to))
 }
 
+// The times from `from` to `middle`, and from there to `to`.
+pub fn Grid.adjoining_times(self, from: Fraction, middle: Fraction, to: Fraction) -> (Span, Span) {
+  claim result.0.value() == @value().times(timeline.between(from.value(), middle.value()))
+  claim result.1.value() == @value().times(timeline.between(middle.value(), to.value()))
+
+  join = @time_at(middle)
+  (Span.between(@time_at(from), join), Span.between(join, @time_at(to)))
+}
+
+// Whichever of two positions' times comes last. That's the lower one's if the grid runs backward.
+pub fn Grid.later_time(self, low: Fraction, high: Fraction) -> Fraction {
+  @time_at(if @length.is_positive() { high } else { low })
+}
+
 pub fn Grid.cycle_times(self, cycle: Fraction) -> Span {
   claim if cycle.is_whole() { result.value() == @value().times(whole_cycle(cycle.top())) }
 

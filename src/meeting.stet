@@ -30,20 +30,6 @@ fn values_at(pattern: Pattern<Int>, time: Fraction) -> Set<Int> {
   values
 }
 
-// Cuts a window short at the end of the cycle or the slot that it starts in.
-fn Pattern.first_step(self, grid: Grid, window: Span) -> Span {
-  claim is_start_of(result, window)
-
-  if @node is :stacked(_) | :retimed(..) | :masked(_) | :combined(_) { return window }
-
-  place = grid.place_at(window.start)
-  cycle = place.cycle()
-  :divided(slots) = @node else return cut_short(window, grid.cycle_times(cycle).end)
-  at = slot_at(slots, place.within(cycle))
-  if at == slots.size { panic("the slots fill the cycle") }
-  cut_short(window, slot_times(slots, at, grid, cycle).end)
-}
-
 // Searches a main pattern by itself, so that its events can be looked at before any is added.
 fn Search.search_main<T: Owned + Copy, U: Owned + Copy>(
   self,

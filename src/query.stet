@@ -261,9 +261,9 @@ fn Search.collect_rounds(
     @has_added(old self, grid, window, sound => variation.plays(sound))
   }
 
-  Variation { start, period, changed, usual } = variation
-  rounds = grid.nest(Grid(Fraction(start), Fraction(period)))
-  for round in rounds.cycles(window) {
+  Variation { changed, usual, .. } = variation
+  rounds = grid.nest(variation.round_grid())
+  for number in rounds.cycles(window) {
     invariant @carries_on(old self) and every sound: Sound<T> {
       if @answers_for(sound.instant) {
         @count(sound)
@@ -277,13 +277,11 @@ fn Search.collect_rounds(
       }
     }
 
-    proof round_has_two_parts(variation, grid.value(), round.top())
-    switch = round.add(Fraction(1, period))
-    if rounds.times(round, switch).overlap(window) is some(visible) {
-      @collect(changed, voice, grid, visible)
-    }
-
-    if rounds.times(switch, round.add(Fraction(1))).overlap(window) is some(visible) {
+    proof round_has_two_parts(variation, grid.value(), number.top())
+    Round { start, switch, end } = variation.round(number)
+    (changed_times, usual_times) = grid.adjoining_times(start, switch, end)
+    if changed_times.overlap(window) is some(visible) { @collect(changed, voice, grid, visible) }
+    if usual_times.overlap(window) is some(visible) {
       @collect(usual, voice.add(changed.voices), grid, visible)
     }
   }

@@ -313,19 +313,19 @@ spec fn Variation.rounds(self) -> Timing {
 // A round has one cycle of the changed pattern, and then the usual one.
 proof fn round_has_two_parts<T: Owned + Copy>(variation: Variation<T>, timing: Timing, round: Int) {
   spec rounds = timing.nest(variation.rounds())
-  spec switch = whole(round).plus(whole(1).over(whole(variation.period)))
+  spec first = variation.start + round * variation.period
+  spec changed = timeline.between(whole(first), whole(first + 1))
+  spec usual = timeline.between(whole(first + 1), whole(first + variation.period))
   claim every sound: Sound<T> {
     is_here = rounds.locate(sound.instant).cycle() == round
     is_changed = variation.changes(timing.locate(sound.instant).cycle())
-    rounds.times(timeline.between(whole(round), switch)).holds(sound.instant)
-        == (is_here and is_changed)
-      and rounds.times(timeline.between(switch, whole(round).plus(whole(1)))).holds(sound.instant)
-        == (is_here and not is_changed)
+    timing.times(changed).holds(sound.instant) == (is_here and is_changed)
+      and timing.times(usual).holds(sound.instant) == (is_here and not is_changed)
   } by {
-    rounds.times_hold(timeline.between(whole(round), switch), sound.instant)
+    timing.times_hold(changed, sound.instant)
 
     // The same goes for the rest of the round.
-    rounds.times_hold(timeline.between(switch, whole(round).plus(whole(1))), sound.instant)
+    timing.times_hold(usual, sound.instant)
     timing.nests_instant(variation.rounds(), sound.instant)
     round_in_own_time(variation, round, timing.locate(sound.instant))
   }
@@ -333,25 +333,18 @@ proof fn round_has_two_parts<T: Owned + Copy>(variation: Variation<T>, timing: T
 
 proof fn round_in_own_time<T: Owned + Copy>(variation: Variation<T>, round: Int, instant: Instant) {
   spec position = variation.rounds().locate(instant)
-  spec switch = whole(round).plus(whole(1).over(whole(variation.period)))
+  spec first = variation.start + round * variation.period
   spec is_changed = variation.changes(instant.cycle())
-  claim timeline.between(whole(round), switch).holds(position)
+  claim timeline.between(whole(first), whole(first + 1)).holds(instant)
     == (position.cycle() == round and is_changed)
-  claim timeline.between(switch, whole(round).plus(whole(1))).holds(position)
+  claim timeline.between(whole(first + 1), whole(first + variation.period)).holds(instant)
     == (position.cycle() == round and not is_changed)
 
   (rounds, period) = (variation.rounds(), variation.period)
-  first = variation.start + round * period
   rational.whole_numbers(round, 1)
   prove rounds.time_at(whole(round)) == whole(first) by {
     rational.whole_numbers(round, period)
     rational.whole_numbers(variation.start, round * period)
-  }
-
-  prove rounds.time_at(switch) == whole(first + 1) by {
-    rounds.advances(whole(round), whole(1).over(whole(period)))
-    rational.over_undoes_times(whole(1), whole(period))
-    rational.whole_numbers(first, 1)
   }
 
   prove rounds.time_at(whole(round + 1)) == whole(first + period) by {
@@ -365,16 +358,16 @@ proof fn round_in_own_time<T: Owned + Copy>(variation: Variation<T>, round: Int,
     timeline.is_past_whole(instant, first)
   }
 
-  prove position.is_past(switch) == (instant.cycle() > first) by {
-    rounds.locates_past(instant, switch)
-    timeline.is_past_whole(instant, first + 1)
-  }
-
   prove position.is_past(whole(round + 1)) == (instant.cycle() >= first + period) by {
     rounds.locates_past(instant, whole(round + 1))
     timeline.is_past_whole(instant, first + period)
   }
 
+  timeline.is_past_whole(instant, first)
+  timeline.is_past_whole(instant, first + 1)
+  timeline.is_past_whole(instant, first + period)
+  rational.whole_numbers(first + 1, first)
+  rational.whole_numbers(first + period, first + 1)
   timeline.is_in_one_cycle(position, round)
   if first <= instant.cycle() < first + period {
     one_multiple_a_round(round, period, instant.cycle() - first)
