@@ -23,6 +23,7 @@ pub fn Fraction.new(numerator: Int, denominator: Int = 1) -> Fraction {
 
   claim if denominator == 1 { result.value() == whole(numerator) }
 
+  if denominator == 1 { return from_whole(Integer(numerator)) }
   reduced(Integer(numerator), Integer(denominator))
 }
 
@@ -144,7 +145,7 @@ pub fn Fraction.floor(self) -> Fraction {
   claim result.top() * @bottom() <= @top() < (result.top() + 1) * @bottom()
   claim result.value() == whole(@value().floor())
 
-  Fraction { numerator: @numerator.floor_div(@denominator), denominator: Integer(1) }
+  from_whole(@numerator.floor_div(@denominator))
 }
 
 pub fn Fraction.is_zero(self) -> Bool {
@@ -227,6 +228,10 @@ fn reduced(numerator: Integer, denominator: Integer) -> Fraction {
   } else {
     from_lowest(lowest_terms(numerator.neg(), denominator.neg()))
   }
+}
+
+inline fn from_whole(take number: Integer) -> Fraction {
+  Fraction { numerator: number, denominator: Integer(1) }
 }
 
 inline fn from_lowest(take terms: LowestTerms) -> Fraction {
