@@ -4,6 +4,7 @@ pub module
 
 part src/batch
 part src/batch_proofs
+part src/joining
 part src/meaning
 part src/meeting
 part src/meeting_proofs
@@ -509,9 +510,11 @@ pub fn Pattern.batch(self, span: Span, limit: Limit) -> Batch<T> {
 
   if not span.start.is_before(span.end) { return Batch { events: [], remainder: none } }
 
-  var found = Beginnings<T> { span: Span(span.start, span.start) }, rest = span
+  var found = Joined<T> { pattern: proof_only(self), span: proof_only(span), wanted: :beginnings }
+  var rest = span
   loop {
-    invariant found.comes_before(rest, span) and found.are_those_of(self)
+    invariant found.is_for(self, span, :beginnings) and is_end_of(rest, span) and rest.has_time()
+    invariant are_beginnings_before(found.events, self, span, rest.start)
 
     // No remainder can start within the first stretch, so multiplying that keeps the work in
     // proportion to how far the batch reaches. It's the least that can be searched, so it needs no
@@ -520,20 +523,21 @@ pub fn Pattern.batch(self, span: Span, limit: Limit) -> Batch<T> {
     var distance = first.duration(), room: Int? = none
     loop {
       // A user's proof needs this if T is itself a pattern.
-      invariant found.comes_before(rest, span) and found.are_those_of(self)
+      invariant found.is_for(self, span, :beginnings) and is_end_of(rest, span) and rest.has_time()
+      invariant are_beginnings_before(found.events, self, span, rest.start)
 
       window = cut_short(rest, first.start.add(distance))
 
       // If that's too much to hold at once, start small again.
       search = @search_with_room(window, :whole_span, room) catch OutOfRoom {} { break }
 
-      proof one_more_window(self, found, search)
+      spec (earlier, searched) = (found, search)
       found.extend(search)
-      prove found.are_those_of(self)
+      proof one_more_window(earlier, searched, found, self, span)
       if remainder_start(found.events, span, limit) is some(start) {
-        proof listed_events_begin(self, found.events, found.span)
+        proof listed_events_begin(found.events, self, span, window.end)
         remainder = Span(start, span.end)
-        proof stops_at_the_remainder(self, found, span, remainder)
+        proof stops_at_the_remainder(found.events, self, span, window.end, remainder)
         return Batch { events: events_before(found.events, start), remainder }
       }
 

@@ -17,23 +17,6 @@ spec fn times_listed_before<T: Owned + Copy>(
   if sound.whole.start.is_below(end.value()) { times_listed(events, sound) } else { 0 }
 }
 
-proof fn listed_events_begin<T: Owned + Copy>(
-  pattern: Pattern<T>,
-  found: [Event<T>],
-  window: Span,
-) {
-  require every sound: Sound<T> {
-    times_listed(found, sound)
-      == if window.holds(sound.at_start().instant) { pattern.plays(sound.at_start()) } else { 0 }
-  }
-
-  claim every event in found { pattern.begins_at(event.whole.start.value()) } by {
-    instant = timeline.just_after(event.whole.start.value())
-    sound = Sound { value: event.value, whole: event.whole.value(), instant }
-    prove times_listed(found, sound) > 0
-  }
-}
-
 proof fn one_more_listed<T: Owned + Copy>(events: [Event<T>], event: Event<T>) {
   claim every sound: Sound<T> {
     times_listed(events + [event], sound) == times_listed(events, sound) + Int(event.makes(sound))
@@ -42,83 +25,101 @@ proof fn one_more_listed<T: Owned + Copy>(events: [Event<T>], event: Event<T>) {
   }
 }
 
-spec fn Event.begins_in(self, span: Span) -> Bool {
-  @part.start.value() == @whole.start.value() and @is_visible_in(span)
+// Whether `rest` is what's left of `span`, after some of its time or none.
+spec fn is_end_of(rest: Span, span: Span) -> Bool {
+  rest.end.value() == span.end.value() and rest.is_inside(span)
 }
 
-// Whether these are just the pattern's beginnings in their span.
-spec fn Beginnings.are_those_of(self, pattern: Pattern<T>) -> Bool {
-  every sound: Sound<T> {
-    times_listed(@events, sound)
-      == if @span.holds(sound.at_start().instant) { pattern.plays(sound.at_start()) } else { 0 }
-  }
-}
-
-proof fn one_more_window<T: Owned + Copy>(
+// Whether these list just the pattern's beginnings in `span` that come before `end`.
+spec fn are_beginnings_before<T: Owned + Copy>(
+  events: [Event<T>],
   pattern: Pattern<T>,
-  found: Beginnings<T>,
-  search: Search<T>,
-) {
-  require found.are_those_of(pattern), found.span.end.value() == search.span.start.value()
-  require every sound: Sound<T> {
-    search.count(sound) == if search.span.holds(sound.instant) { pattern.plays(sound) } else { 0 }
-  }
-
-  claim every sound: Sound<T> {
+  span: Span,
+  end: Fraction,
+) -> Bool {
+  every sound: Sound<T> {
     first = sound.at_start()
-    is_covered = first.instant.is_past(found.span.start.value())
-      and not first.instant.is_past(search.span.end.value())
-    times_listed(found.events, sound) + search.count(first)
-      == if is_covered { pattern.plays(first) } else { 0 }
-  } by {
-    // A user's proof needs this step if T is itself a pattern.
-    prove search.count(sound.at_start())
-      == if search.span.holds(sound.at_start().instant) {
-        pattern.plays(sound.at_start())
+    times_listed(events, sound)
+      == if span.holds(first.instant) and sound.whole.start.is_below(end.value()) {
+        pattern.plays(first)
       } else {
         0
       }
   }
 }
 
-proof fn shows_its_start<T: Owned + Copy>(event: Event<T>, span: Span) {
-  require event.is_visible_in(span)
+proof fn listed_at_their_start<T: Owned + Copy>(events: [Event<T>], span: Span) {
+  require every event in events { event.is_wanted(:beginnings, span) }
   claim every sound: Sound<T> {
-    event.shows(sound.at_start()) == (event.begins_in(span) and event.makes(sound))
-  }
-}
-
-proof fn parts_are_not_listed<T: Owned + Copy>(events: [Event<T>], at: Int, part: Span) {
-  require 0 <= at < events.size
-  claim every sound: Sound<T> {
-    times_listed(events.with_item_at(at, Event { ..events[at], part }), sound)
-      == times_listed(events, sound)
+    times_listed(events, sound) == times_shown(events, sound.at_start())
   } by {
-    count_with(events, at, Event { ..events[at], part }, event => event.makes(sound))
+    unfold times_listed(events, sound)
+    unfold times_shown(events, sound.at_start())
+    prove every event in events { event.shows(sound.at_start()) == event.makes(sound) }
   }
 }
 
-// Whether `span` is the time that's been gone through, and then `rest`, which isn't empty.
-spec fn Beginnings.comes_before(self, rest: Span, span: Span) -> Bool {
-  @span.start.value() == span.start.value()
-    and @span.end.value() == rest.start.value()
-    and rest.end.value() == span.end.value()
-    and rest.has_time()
+proof fn one_more_window<T: Owned + Copy>(
+  earlier: Joined<T>,
+  search: Search<T>,
+  found: Joined<T>,
+  pattern: Pattern<T>,
+  span: Span,
+) {
+  require earlier.is_for(pattern, span, :beginnings), found.is_for(pattern, span, :beginnings)
+  require search.is_of(pattern, search.span, :whole_span), search.span.is_inside(span)
+  require are_beginnings_before(earlier.events, pattern, span, search.span.start)
+  require every sound: Sound<T> {
+    if sound.is_wanted(:beginnings) {
+      times_shown(found.events, sound) == times_shown(earlier.events, sound) + search.count(sound)
+    }
+  }
+
+  claim are_beginnings_before(found.events, pattern, span, search.span.end)
+
+  listed_at_their_start(earlier.events, span)
+  listed_at_their_start(found.events, span)
+
+  // A user's proof needs this step if T is itself a pattern.
+  prove every sound: Sound<T> {
+    first = sound.at_start()
+    times_listed(found.events, sound)
+      == times_listed(earlier.events, sound)
+        + if search.span.holds(first.instant) { pattern.plays(first) } else { 0 }
+  } by {
+    prove times_shown(found.events, sound.at_start())
+      == times_shown(earlier.events, sound.at_start()) + search.count(sound.at_start())
+  }
+}
+
+proof fn listed_events_begin<T: Owned + Copy>(
+  found: [Event<T>],
+  pattern: Pattern<T>,
+  span: Span,
+  end: Fraction,
+) {
+  require are_beginnings_before(found, pattern, span, end)
+  claim every event in found {
+    pattern.begins_at(event.whole.start.value()) and is_less(event.whole.start, end)
+  } by {
+    instant = timeline.just_after(event.whole.start.value())
+    sound = Sound { value: event.value, whole: event.whole.value(), instant }
+    prove times_listed(found, sound) > 0
+  }
 }
 
 proof fn stops_at_the_remainder<T: Owned + Copy>(
+  found: [Event<T>],
   pattern: Pattern<T>,
-  found: Beginnings<T>,
   span: Span,
+  end: Fraction,
   remainder: Span,
 ) {
-  require found.are_those_of(pattern),
-    found.span.start.value() == span.start.value(),
-    found.span.is_inside(span)
-  require found.span.includes(remainder.start), remainder.end.value() == span.end.value()
+  require are_beginnings_before(found, pattern, span, end)
+  require is_end_of(remainder, span), is_less(remainder.start, end)
   claim every sound: Sound<T> {
     first = sound.at_start()
-    times_listed_before(found.events, remainder.start, sound)
+    times_listed_before(found, remainder.start, sound)
       == if span.holds(first.instant) and not remainder.holds(first.instant) {
         pattern.plays(first)
       } else {

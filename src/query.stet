@@ -286,82 +286,3 @@ fn Search.collect_rounds(
     }
   }
 }
-
-fn sort_by_time<T: Owned + Copy>(edit pieces: List<Piece<T>>) {
-  claim is_permutation(pieces, old pieces)
-
-  pieces.sort_with((a, b) => a.event.part.start.is_before(b.event.part.start))
-}
-
-// Puts the pieces in order of time, and joins each to the one that it carries on from.
-fn Search.into_events(take self) -> List<Event<T>> {
-  claim every event in result { event.is_visible_in(old @span) }
-  claim every sound: Sound<T> { times_shown(result, sound) == (old self).count(sound) }
-
-  spec search = self
-  var pieces = take @found
-  sort_by_time(edit pieces)
-  spec sorted = pieces
-  proof sorting_loses_nothing(search, sorted)
-
-  var events = List<Event<T>>()
-
-  // For each voice, the index of the last event to be cut off.
-  var unfinished = Map<Integer, Size>()
-  for done, Piece { voice, event } in take pieces {
-    invariant every kept in events { kept.is_visible_in(search.span) }
-    invariant every sound: Sound<T> {
-      times_shown(events, sound) == pieces_shown(sorted[..done], sound)
-    }
-
-    invariant every cut_voice, at in unfinished {
-      at < events.size and search.pattern.has_voice(cut_voice.value(), events[at].value)
-    }
-
-    proof one_more_piece(sorted, done)
-    if unfinished.get(voice) is some(at) and event.continues(events[at]) {
-      // A user's proof needs these two steps if T holds a function.
-      prove search.pattern.has_voice(voice.value(), event.value)
-      prove search.pattern.has_voice(voice.value(), events[at].value)
-      proof a_voice_has_one_value(search.pattern, voice.value(), event.value, events[at].value)
-      lengthen(edit events, at, event)
-    } else {
-      if event.part.end != event.whole.end { unfinished[voice] = events.size }
-      proof one_more_event(events, event)
-      events.push(event)
-    }
-  }
-
-  events
-}
-
-fn lengthen<T: Owned + Copy>(edit events: List<Event<T>>, at: Size, next: Event<T>) {
-  proved require at < events.size
-  proved require next.follows_on(events[at]) and identical(next.value, events[at].value)
-  claim events.size == old events.size
-  claim identical(events, (old events).with_item_at(at, Event {
-    ..old events[at],
-    part: events[at].part,
-  }))
-
-  claim identical(events[at].part.start, old events[at].part.start)
-  claim identical(events[at].part.end, next.part.end)
-  claim every sound: Sound<T> {
-    times_shown(events, sound) == times_shown(old events, sound) + Int(next.shows(sound))
-  } by {
-    prove Int(events[at].shows(sound))
-      == Int((old events)[at].shows(sound)) + Int(next.shows(sound))
-    count_with(old events, at, events[at], event => event.shows(sound))
-  }
-
-  events[at].part = Span(events[at].part.start, next.part.end)
-}
-
-fn Event.continues(self, earlier: Event<T>) -> Bool {
-  claim result == @follows_on(earlier)
-
-  proof @whole.start.equals_by_value(earlier.whole.start)
-  proof @whole.end.equals_by_value(earlier.whole.end)
-  proof @part.start.equals_by_value(earlier.part.end)
-  @whole == earlier.whole and @part.start == earlier.part.end
-}

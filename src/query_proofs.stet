@@ -24,11 +24,14 @@ spec fn Search.answers_for(self, instant: Instant) -> Bool {
 
 // Whether the search has found just what the pattern plays, in all that it had to cover of `span`.
 spec fn Search.is_of(self, pattern: Pattern<T>, span: Span, coverage: Coverage) -> Bool {
-  @span == span and @coverage == coverage and every sound: Sound<T> {
-    if @answers_for(sound.instant) {
-      @count(sound) == if span.holds(sound.instant) { pattern.plays(sound) } else { 0 }
+  identical(@pattern, pattern)
+    and @span == span
+    and @coverage == coverage
+    and every sound: Sound<T> {
+      if @answers_for(sound.instant) {
+        @count(sound) == if span.holds(sound.instant) { pattern.plays(sound) } else { 0 }
+      }
     }
-  }
 }
 
 // The numbers of voices can outgrow an `every` over Int, but not one over this.
@@ -377,6 +380,19 @@ proof fn round_in_own_time<T: Owned + Copy>(variation: Variation<T>, round: Int,
 proof fn one_multiple_a_round(round: Int, period: Int, offset: Int) {
   require 0 <= offset < period
   claim ((round * period + offset) % period == 0) == (offset == 0)
+}
+
+spec fn Event.is_wanted(self, wanted: Wanted, span: Span) -> Bool {
+  @is_visible_in(span) and (wanted == :all_events or @part.start.value() == @whole.start.value())
+}
+
+// Only a beginning shows the first instant of its event.
+spec fn Sound.is_wanted(self, wanted: Wanted) -> Bool {
+  wanted == :all_events or @instant == timeline.just_after(@whole.start)
+}
+
+spec fn Joined.is_for(self, pattern: Pattern<T>, span: Span, wanted: Wanted) -> Bool {
+  identical(@pattern, pattern) and identical(@span, span) and @wanted == wanted
 }
 
 proof fn sorting_loses_nothing<T: Owned + Copy>(search: Search<T>, sorted: [Piece<T>]) {
