@@ -508,48 +508,25 @@ pub fn Pattern.batch(self, span: Span, limit: Limit) -> Batch<T> {
       == if span.holds(first.instant) and not is_left_out { @plays(first) } else { 0 }
   }
 
-  if not span.start.is_before(span.end) { return Batch { events: [], remainder: none } }
-
   var found = Joined<T> { pattern: proof_only(self), span: proof_only(span), wanted: :beginnings }
-  var rest = span
-  loop {
-    invariant found.is_for(self, span, :beginnings) and is_end_of(rest, span) and rest.has_time()
-    invariant are_beginnings_before(found.events, self, span, rest.start)
+  var lookahead = Lookahead { rest: span }
+  while lookahead.has_time_left() {
+    invariant found.is_for(self, span, :beginnings) and is_end_of(lookahead.rest, span)
+    invariant are_beginnings_before(found.events, self, span, lookahead.rest.start)
 
-    // No remainder can start within the first stretch, so multiplying that keeps the work in
-    // proportion to how far the batch reaches. It's the least that can be searched, so it needs no
-    // limit on its room.
-    Stretch { span: first, parts } = @first_stretch(rest)
-    var distance = first.duration(), room: Int? = none
-    loop {
-      // A user's proof needs this if T is itself a pattern.
-      invariant found.is_for(self, span, :beginnings) and is_end_of(rest, span) and rest.has_time()
-      invariant are_beginnings_before(found.events, self, span, rest.start)
-
-      window = cut_short(rest, first.start.add(distance))
-
-      // If that's too much to hold at once, start small again.
-      search = @search_with_room(window, :whole_span, room) catch OutOfRoom {} { break }
-
-      spec (earlier, searched) = (found, search)
-      found.extend(search)
-      proof one_more_window(earlier, searched, found, self, span)
-      if remainder_start(found.events, span, limit) is some(start) {
-        proof listed_events_begin(found.events, self, span, window.end)
-        remainder = Span(start, span.end)
-        proof stops_at_the_remainder(found.events, self, span, window.end, remainder)
-        return Batch { events: events_before(found.events, start), remainder }
-      }
-
-      if not window.end.is_before(span.end) {
-        return Batch { events: found.events, remainder: none }
-      }
-
-      rest = Span(window.end, span.end)
-      distance = distance.mul(Fraction(if 4 * found.events.size <= limit { 4 } else { 2 }))
-      room = least_room + 4 * (parts + found.events.size)
+    search = lookahead.search_next(self, found.events.size, limit)
+    spec (earlier, searched) = (found, search)
+    found.extend(search)
+    proof one_more_window(earlier, searched, found, self, span)
+    if remainder_start(found.events, span, limit) is some(start) {
+      remainder = Span(start, span.end)
+      proof listed_events_begin(found.events, self, span, searched.span.end)
+      proof stops_at_the_remainder(found.events, self, span, searched.span.end, remainder)
+      return Batch { events: events_before(found.events, start), remainder }
     }
   }
+
+  Batch { events: found.events, remainder: none }
 }
 
 fn from_node<T: Owned + Copy>(take node: Node<T>) -> Pattern<T> {

@@ -30,6 +30,11 @@ spec fn is_end_of(rest: Span, span: Span) -> Bool {
   rest.end.value() == span.end.value() and rest.is_inside(span)
 }
 
+// Whether this is a full search of the pattern, in a window at the start of `rest`.
+spec fn Search.is_at_start_of(self, rest: Span, pattern: Pattern<T>) -> Bool {
+  is_start_of(@span, rest) and @is_of(pattern, @span, :whole_span)
+}
+
 // Whether these list just the pattern's beginnings in `span` that come before `end`.
 spec fn are_beginnings_before<T: Owned + Copy>(
   events: [Event<T>],

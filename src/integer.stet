@@ -109,7 +109,10 @@ internal fn lowest_terms(top: Integer, bottom: Integer) -> LowestTerms {
   }
 
   proof divisors.leaves_lowest_terms(top.value(), bottom.value())
-  if bottom.form is :small(1) { return LowestTerms { top, bottom, common: Integer(1) } }
+  if bottom.form is :small(1) {
+    return LowestTerms { top: copy top, bottom: Integer(1), common: Integer(1) }
+  }
+
   (large_top, large_bottom) = (top.to_big(), bottom.to_big())
   common = divisors.of_large(large_top, large_bottom)
   LowestTerms {

@@ -13,7 +13,7 @@ pub fn Span.new(start: Fraction, end: Fraction) -> Span {
   require not end.is_before(start)
   claim result.start == start and result.end == end
 
-  Span { start: copy start, end }
+  Span { start: copy start, end: copy end }
 }
 
 // The span between two times, whichever comes first.
