@@ -4,10 +4,12 @@ pub module
 
 part src/batch
 part src/batch_proofs
+part src/combination
 part src/joining
 part src/meaning
 part src/meeting
 part src/meeting_proofs
+part src/node
 part src/query
 part src/query_proofs
 part src/rounds
@@ -54,32 +56,6 @@ pub type Pattern<T: Owned + Copy> {
   claim @node.has_one_timing()
   claim @voices.value() == @node.voice_count() and @voices.value() >= 0
   claim if @node is :divided(slots) { fill_a_cycle(slots) }
-
-type Node<T: Owned + Copy> =
-  | repeated(T)
-  | stacked(List<Pattern<T>>)
-  | divided(List<Slot<T>>)
-  | retimed(Grid, Pattern<T>)
-  | reversed(Pattern<T>)
-  | varied(Variation<T>)
-  | masked(Mask<T>)
-  | combined(Combination<T>)
-
-// Plays the events of `main` that meet something in `second`, or just the others. The second's
-// values don't matter, and have been replaced so that their type needn't be known.
-type Mask<T: Owned + Copy> { main: Pattern<T>, second: Pattern<Int>, is_opposite: Bool }
-
-// A closure can't be stored, so the user's function has been worked out as a table. `main` plays
-// the numbers of its rows, and `second` those of its columns. One more column, the last, is for an
-// event that meets nothing. The cells are listed row by row, and each is a voice. An empty one is a
-// rest.
-type Combination<T: Owned + Copy> {
-  main: Pattern<Int>,
-  second: Pattern<Int>,
-  rows: Size,
-  columns: Size,
-  cells: List<T?>,
-}
 
 // `whole` is the event's full extent, and `part` is what's visible of it.
 pub data Event<T: Owned + Copy> { value: T, whole: Span, part: Span }
@@ -212,20 +188,6 @@ pub fn Pattern.late(self, shift: Fraction) -> Pattern<T> {
   @retimed(Grid(shift, Fraction(1)))
 }
 
-fn Pattern.retimed(self, grid: Grid) -> Pattern<T> {
-  claim result.retimes(self, grid.value()) by { timeline.unchanged_nests(grid.value()) }
-
-  // Timings are combined, so that a live tool can adjust a pattern forever without it growing.
-  if @node is :retimed(timing, inner) { inner.on_grid(grid.nest(timing)) } else { @on_grid(grid) }
-}
-
-// A timing that changes nothing is dropped, so undoing a change gives back the very same pattern.
-fn Pattern.on_grid(self, grid: Grid) -> Pattern<T> {
-  proved require @node is not :retimed(..)
-
-  if grid.is_unit() { self } else { from_node(:retimed(copy grid, self)) }
-}
-
 // Plays each cycle backward. The cycles themselves stay in order.
 pub fn Pattern.reversed(self) -> Pattern<T> {
   claim every sound: Sound<T> { result.plays(sound) == @plays(mirrored(sound)) } by {
@@ -350,14 +312,6 @@ pub fn Pattern.keep<T: Owned + Copy, E>(self, passes: fn(T) -> Bool fails E) -> 
   }
 }
 
-// The rows that have no value left are taken out of the main pattern, so that a query skips them.
-fn Combination.with_cells(self, take cells: List<T?>) -> Pattern<T> {
-  has_value = cells.chunks(@columns).map(row => row.any(cell => cell is not none))
-  Combination { ..self, main: keep_rows(@main, has_value), cells }.into_pattern()
-}
-
-fn keep_rows(main: Pattern<Int>, is_kept: [Bool]) -> Pattern<Int> { main.keep(row => is_kept[row]) }
-
 // Gives an event for each meeting of one of this pattern's events with one of `second`'s. An event
 // meets whatever is visible in `second` at the instant when its own full extent starts, and keeps
 // its own timing. If it meets nothing it's dropped.
@@ -384,40 +338,6 @@ pub fn Pattern.combine_or<T: Owned + Copy, U: Owned + Copy, V: Owned + Copy, E>(
   @combined(second, join, some(fallback))
 }
 
-fn Pattern.combined<T: Owned + Copy, U: Owned + Copy, V: Owned + Copy, E>(
-  self,
-  second: Pattern<U>,
-  join: fn(T, U) -> V fails E,
-  fallback: U?,
-) -> Pattern<V> fails E {
-  (main, own_values) = @numbered()
-  (other, other_values) = second.numbered()
-  var cells = List<V?>()
-  for own in own_values {
-    for met in other_values { cells.push(some(join(own, met))) }
-    cells.push(fallback.map(met => join(own, met)))
-  }
-
-  (rows, columns) = (own_values.size, other_values.size + 1)
-  Combination { main, second: other, rows, columns, cells }.into_pattern()
-}
-
-// Lists the pattern's values, and replaces each with its place in the list.
-fn Pattern.numbered(self) -> (Pattern<Int>, List<T>) {
-  var values = List<T>()
-  numbers = @map(value => {
-    values.push(value)
-    values.size - 1
-  })
-
-  (numbers, values)
-}
-
-// A table with no values becomes silence, which a query skips.
-fn Combination.into_pattern(take self) -> Pattern<T> {
-  if @cells.all(cell => cell is none) { silence() } else { from_node(:combined(self)) }
-}
-
 // Keeps the events that meet anything in `second`. An event meets whatever is visible there at the
 // instant when its own full extent starts.
 pub fn Pattern.mask<T: Owned + Copy, U: Owned + Copy>(self, second: Pattern<U>) -> Pattern<T> {
@@ -430,7 +350,7 @@ pub fn Pattern.mask<T: Owned + Copy, U: Owned + Copy>(self, second: Pattern<U>) 
   gate = second.rhythm()
 
   // Nothing is left, so a query can skip it all.
-  if gate.voices == Integer(0) {
+  if gate.holds_no_value() {
     proof no_voice_is_never_heard(gate)
     return silence()
   }
@@ -451,8 +371,6 @@ pub fn Pattern.opposite_mask<T: Owned + Copy, U: Owned + Copy>(
 
   from_node(:masked(Mask { main: self, second: second.rhythm(), is_opposite: true }))
 }
-
-fn Pattern.rhythm(self) -> Pattern<Int> { @map(_ => 0) }
 
 // The events that touch a span, ordered by where their visible parts start. Those that start
 // together are in the order of their layers. An empty span has none.
@@ -527,34 +445,4 @@ pub fn Pattern.batch(self, span: Span, limit: Limit) -> Batch<T> {
   }
 
   Batch { events: found.events, remainder: none }
-}
-
-fn from_node<T: Owned + Copy>(take node: Node<T>) -> Pattern<T> {
-  proved require if node is :reversed(inner) { inner.node is not :reversed(..) }
-  proved require node.has_one_timing()
-  proved require if node is :divided(slots) { fill_a_cycle(slots) }
-
-  Pattern { voices: node.voices(), node: Frozen.of(node) }
-}
-
-fn Node.voices(self) -> Integer {
-  claim result.value() == @voice_count() and result.value() >= 0
-
-  match self {
-    :repeated(_) => Integer(1)
-    :stacked(layers) => total_voices(layers)
-    :divided(slots) => total_voices(slots.map(slot => slot.item))
-    :retimed(_, inner) | :reversed(inner) => inner.voices
-    :varied(variation) => variation.changed.voices.add(variation.usual.voices)
-    :masked(mask) => mask.main.voices
-    :combined(combination) => Integer(combination.cells.size)
-  }
-}
-
-fn total_voices<T: Owned + Copy>(patterns: [Pattern<T>]) -> Integer {
-  claim result.value() == layer_voices(patterns)
-
-  var total = Integer(0)
-  for pattern in patterns { total = total.add(pattern.voices) }
-  total
 }

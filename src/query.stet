@@ -63,7 +63,7 @@ fn Search.collect(edit self, pattern: Pattern<T>, voice: Integer, grid: Grid, wi
   }
 
   // Otherwise a long or very fast silence would be searched cycle by cycle.
-  if pattern.voices == Integer(0) {
+  if pattern.holds_no_value() {
     proof no_voice_is_silence_anywhere(pattern)
     return
   }
@@ -221,7 +221,7 @@ fn Search.collect_slot(
   }
 
   slot = slots[at]
-  if slot.item.voices == Integer(0) {
+  if slot.item.holds_no_value() {
     proof no_voice_is_silence_anywhere(slot.item)
     return
   }

@@ -67,7 +67,7 @@ fn Stretch.fit<T: Owned + Copy>(edit self, pattern: Pattern<T>, grid: Grid) {
   claim is_start_of(@span, old @span)
 
   @parts += 1
-  if pattern.voices == Integer(0) { return }
+  if pattern.holds_no_value() { return }
 
   match pattern.node {
     :stacked(layers) => for layer in layers { @fit(layer, grid) }
