@@ -119,33 +119,7 @@ pub fn weighted<T: Owned + Copy>(items: [(Positive, Pattern<T>)]) -> Pattern<T> 
       and slot.share.value() == items[i].0.value().over(total_weight(items))
   }
 
-  var total = Fraction(0)
-  for at, (weight, _) in items {
-    invariant total.value() == total_weight(items[..at])
-
-    total = total.add(weight)
-  }
-
-  var slots = List<Slot<T>>(), start = Fraction(0), voices_before = Integer(0)
-  proof rational.zero_and_one(total.value().inverse())
-  for at, (weight, item) in items {
-    invariant slots.size == at and are_end_to_end(slots) and start.value() == end_of(slots)
-    invariant start.value() == total_weight(items[..at]).over(total.value())
-    invariant voices_before.value() == slot_voices(slots)
-
-    proof rational.distributes(total_weight(items[..at]), weight.value(), total.value().inverse())
-    slot = Slot { start, share: weight.div(total), item, voices_before }
-    start = start.add(slot.share)
-    voices_before = voices_before.add(item.voices)
-    slots.push(slot)
-  }
-
-  proof if not items.is_empty() {
-    rational.over_undoes_times(whole(1), total.value())
-    rational.zero_and_one(total.value())
-  }
-
-  from_node(:divided(slots))
+  from_node(:divided(weighted_slots(items)))
 }
 
 // Plays one item in each cycle, in turn. Each goes on from where its last turn stopped.
@@ -233,44 +207,11 @@ pub fn Pattern.map<T: Owned + Copy, U: Owned + Copy, E>(
 ) -> Pattern<U> fails E {
   claim if succeeds { result.voices.value() == @voices.value() }
 
-  node: Node<U> = match @node {
-    :repeated(value) => :repeated(change(value))
-    :stacked(layers) => {
-      var mapped = List<Pattern<U>>()
-      for at, layer in layers {
-        invariant layer_voices(mapped) == layer_voices(layers[..at])
-
-        mapped.push(layer.map(change))
-      }
-
-      :stacked(mapped)
-    }
-    :divided(slots) => {
-      var mapped = List<Slot<U>>()
-      for at, Slot { start, share, item, voices_before } in slots {
-        invariant mapped.size == at
-          and are_end_to_end(mapped)
-          and end_of(mapped) == end_of(slots[..at])
-        invariant slot_voices(mapped) == slot_voices(slots[..at])
-
-        mapped.push(Slot { start, share, item: item.map(change), voices_before })
-      }
-
-      :divided(mapped)
-    }
-    :retimed(timing, inner) => return inner.map(change).retimed(timing)
-    :reversed(inner) => return inner.map(change).reversed()
-    :varied(Variation { start, period, changed, usual }) =>
-      :varied(Variation { start, period, changed: changed.map(change), usual: usual.map(change) })
-    :masked(Mask { main, second, is_opposite }) =>
-      :masked(Mask { main: main.map(change), second: copy second, is_opposite })
-    :combined(Combination { main, second, rows, columns, cells }) => {
-      mapped = cells.map(cell => cell.map(value => change(value)))
-      :combined(Combination { main: copy main, second: copy second, rows, columns, cells: mapped })
-    }
+  match @node {
+    :repeated(value) => repeat(change(value))
+    :combined(combination) => combination.map(change)
+    else => @with_parts(part => part.map(change), keeps_voices: () => true)
   }
-
-  from_node(node)
 }
 
 // Turns the events whose values fail a test into rests. Nothing moves.
@@ -279,36 +220,8 @@ pub fn Pattern.map<T: Owned + Copy, U: Owned + Copy, E>(
 pub fn Pattern.keep<T: Owned + Copy, E>(self, passes: fn(T) -> Bool fails E) -> Pattern<T> fails E {
   match @node {
     :repeated(value) => if passes(value) { self } else { silence() }
-    :stacked(layers) => {
-      var kept = List<Pattern<T>>()
-      for layer in layers { kept.push(layer.keep(passes)) }
-      from_node(:stacked(kept))
-    }
-    :divided(slots) => {
-      var kept = List<Slot<T>>(), voices_before = Integer(0)
-      for at, Slot { start, share, item, .. } in slots {
-        invariant kept.size == at and are_end_to_end(kept) and end_of(kept) == end_of(slots[..at])
-        invariant voices_before.value() == slot_voices(kept)
-
-        slot = Slot { start, share, item: item.keep(passes), voices_before }
-        voices_before = voices_before.add(slot.item.voices)
-        kept.push(slot)
-      }
-
-      from_node(:divided(kept))
-    }
-    :retimed(timing, inner) => inner.keep(passes).retimed(timing)
-    :reversed(inner) => inner.keep(passes).reversed()
-    :varied(Variation { start, period, changed, usual }) => from_node(:varied(Variation {
-      start,
-      period,
-      changed: changed.keep(passes),
-      usual: usual.keep(passes),
-    }))
-    :masked(mask) => from_node(:masked(Mask { ..mask, main: mask.main.keep(passes) }))
-    :combined(combination) => combination.with_cells(
-      combination.cells.map(cell => if cell is some(value) and passes(value) { cell } else { none })
-    )
+    :combined(combination) => combination.keep(passes)
+    else => @with_parts(part => part.keep(passes), keeps_voices: () => false)
   }
 }
 

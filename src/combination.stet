@@ -48,10 +48,24 @@ fn Combination.into_pattern(take self) -> Pattern<T> {
   if @cells.all(cell => cell is none) { silence() } else { from_node(:combined(self)) }
 }
 
-// The rows that have no value left are taken out of the main pattern, so that a query skips them.
-fn Combination.with_cells(self, take cells: List<T?>) -> Pattern<T> {
-  has_value = cells.chunks(@columns).map(row => row.any(cell => cell is not none))
-  Combination { ..self, main: keep_rows(@main, has_value), cells }.into_pattern()
+fn Combination.map<T: Owned + Copy, U: Owned + Copy, E>(
+  self,
+  change: fn(T) -> U fails E,
+) -> Pattern<U> fails E {
+  Combination { main, second, rows, columns, cells } = self
+  mapped = cells.map(cell => cell.map(value => change(value)))
+  from_node(:combined(Combination {
+    main: copy main,
+    second: copy second,
+    rows,
+    columns,
+    cells: mapped,
+  }))
 }
 
-fn keep_rows(main: Pattern<Int>, is_kept: [Bool]) -> Pattern<Int> { main.keep(row => is_kept[row]) }
+// The rows that have no value left are taken out of the main pattern, so that a query skips them.
+fn Combination.keep<T: Owned + Copy, E>(self, passes: fn(T) -> Bool fails E) -> Pattern<T> fails E {
+  cells = @cells.map(cell => if cell is some(value) and passes(value) { cell } else { none })
+  has_value = cells.chunks(@columns).map(row => row.any(cell => cell is not none))
+  Combination { ..self, main: @main.keep(row => has_value[row]), cells }.into_pattern()
+}

@@ -25,12 +25,13 @@ fn from_node<T: Owned + Copy>(take node: Node<T>) -> Pattern<T> {
 }
 
 fn Node.voices(self) -> Integer {
+  proved require if self is :divided(slots) { fill_a_cycle(slots) }
   claim result.value() == @voice_count() and result.value() >= 0
 
   match self {
     :repeated(_) => Integer(1)
     :stacked(layers) => total_voices(layers)
-    :divided(slots) => total_voices(slots.map(slot => slot.item))
+    :divided(slots) => voices_in(slots)
     :retimed(_, inner) | :reversed(inner) => inner.voices
     :varied(variation) => variation.changed.voices.add(variation.usual.voices)
     :masked(mask) => mask.main.voices
@@ -52,6 +53,55 @@ fn Pattern.holds_no_value(self) -> Bool {
 
   proof @voices.equals_by_value(Integer(0))
   @voices == Integer(0)
+}
+
+// The same arrangement, with each part that gives it values changed. A `repeat` and a combination
+// hold their values themselves, so they're left to the caller.
+//
+// Only the proof asks `keeps_voices`, which says whether each part keeps its number of voices. It's
+// a function because the proof is made again for each function that's passed, but not for each
+// Bool.
+inline fn Pattern.with_parts<T: Owned + Copy, U: Owned + Copy, E>(
+  self,
+  change: fn(Pattern<T>) -> Pattern<U> fails E,
+  keeps_voices: pure fn() -> Bool,
+) -> Pattern<U> fails E {
+  claim if succeeds and keeps_voices() { result.voices.value() == @voices.value() }
+
+  node: Node<U> = match @node {
+    :stacked(layers) => {
+      var changed = List<Pattern<U>>()
+      for at, layer in layers {
+        invariant if keeps_voices() { layer_voices(changed) == layer_voices(layers[..at]) }
+
+        changed.push(change(layer))
+      }
+
+      :stacked(changed)
+    }
+    :divided(slots) => {
+      var changed = List<Slot<U>>()
+      for at, Slot { start, share, item, .. } in slots {
+        invariant changed.size == at
+          and are_end_to_end(changed)
+          and end_of(changed) == end_of(slots[..at])
+        invariant if keeps_voices() { slot_voices(changed) == slot_voices(slots[..at]) }
+
+        add_slot(edit changed, start, share, change(item))
+      }
+
+      :divided(changed)
+    }
+    :retimed(timing, inner) => return change(inner).retimed(timing)
+    :reversed(inner) => return change(inner).reversed()
+    :varied(Variation { start, period, changed, usual }) =>
+      :varied(Variation { start, period, changed: change(changed), usual: change(usual) })
+    :masked(Mask { main, second, is_opposite }) =>
+      :masked(Mask { main: change(main), second: copy second, is_opposite })
+    :repeated(_) | :combined(_) => panic("its values aren't in its parts")
+  }
+
+  from_node(node)
 }
 
 fn Pattern.retimed(self, grid: Grid) -> Pattern<T> {

@@ -1,4 +1,4 @@
-// The slots that divide a cycle, and how to find one.
+// The slots that divide a cycle: how they're laid out, and how to find one.
 
 part of cycles
 
@@ -8,6 +8,70 @@ type Slot<T: Owned + Copy> {
   share: Positive,
   item: Pattern<T>,
   voices_before: Integer,
+}
+
+// Gives each item a share of the cycle that's in proportion to its weight.
+fn weighted_slots<T: Owned + Copy>(items: [(Positive, Pattern<T>)]) -> List<Slot<T>> {
+  claim fill_a_cycle(result)
+  claim result.size == items.size and every i, slot in result {
+    identical(slot.item, items[i].1)
+      and slot.share.value() == items[i].0.value().over(total_weight(items))
+  }
+
+  var total = Fraction(0)
+  for at, (weight, _) in items {
+    invariant total.value() == total_weight(items[..at])
+
+    total = total.add(weight)
+  }
+
+  var slots = List<Slot<T>>(), start = Fraction(0)
+  proof rational.zero_and_one(total.value().inverse())
+  for at, (weight, item) in items {
+    invariant slots.size == at and are_end_to_end(slots) and start.value() == end_of(slots)
+    invariant start.value() == total_weight(items[..at]).over(total.value())
+    invariant every i, slot in slots {
+      identical(slot.item, items[i].1)
+        and slot.share.value() == items[i].0.value().over(total.value())
+    }
+
+    proof rational.distributes(total_weight(items[..at]), weight.value(), total.value().inverse())
+    share = weight.div(total)
+    end = start.add(share)
+    add_slot(edit slots, replace(edit start, end), share, item)
+  }
+
+  proof if not items.is_empty() {
+    rational.over_undoes_times(whole(1), total.value())
+    rational.zero_and_one(total.value())
+  }
+
+  slots
+}
+
+// Lays a slot after the others, and numbers its voices after theirs.
+fn add_slot<T: Owned + Copy>(
+  edit slots: List<Slot<T>>,
+  take start: Fraction,
+  take share: Positive,
+  take item: Pattern<T>,
+) {
+  proved require are_end_to_end(slots) and start.value() == end_of(slots)
+  claim are_end_to_end(slots) and end_of(slots) == (old start).value().plus((old share).value())
+  claim slot_voices(slots) == slot_voices(old slots) + (old item).voices.value()
+  claim slots.size == old slots.size + 1
+    and every i, slot in old slots { identical(slots[i], slot) }
+  claim identical(slots[slots.size - 1].item, old item)
+  claim slots[slots.size - 1].share.value() == (old share).value()
+
+  slots.push(Slot { start, share, item, voices_before: voices_in(slots) })
+}
+
+fn voices_in<T: Owned + Copy>(slots: [Slot<T>]) -> Integer {
+  proved require are_end_to_end(slots)
+  claim result.value() == slot_voices(slots)
+
+  if slots.last() is some(last) { last.voices_before.add(last.item.voices) } else { Integer(0) }
 }
 
 // The time that a slot takes up in one cycle.
