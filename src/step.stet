@@ -47,6 +47,8 @@ fn Pattern.step_at(self, grid: Grid, time: Fraction) -> Step<T>? {
 fn Pattern.first_step(self, grid: Grid, window: Span) -> Span {
   claim is_start_of(result, window)
 
+  // Inlined, this would take stack at every level of a search, so patterns couldn't nest as deep.
+  hint.no_inline()
   if @step_at(grid, window.start) is some(step) { cut_short(window, step.end) } else { window }
 }
 
