@@ -6,9 +6,25 @@ import ./recipes {
   Scale, build, random_recipe, random_second, random_speed, random_time, random_times,
 }
 
-fn random_span(edit rng: Rng, scale: Scale) -> Span {
-  (from, _, to) = random_times(edit rng, scale)
-  Span(from.fraction(), to.fraction())
+// What a law is tried on. `middle` is a time in the span, and `rng` is for anything else it needs.
+type Trial {
+  pattern: Pattern<Int>,
+  second: Pattern<Int>,
+  span: Span,
+  middle: Fraction,
+  scale: Scale,
+  rng: Rng,
+}
+
+// A test that calls this runs once for each scale.
+fn random_trial(seed: Int) -> Trial {
+  scale = each(Scale.all)
+  var rng = random.new(seed)
+  pattern = build(random_recipe(edit rng, scale))
+  second = build(random_second(edit rng, scale))
+  (start, middle, end) = random_times(edit rng, scale)
+  span = Span(start.fraction(), end.fraction())
+  Trial { pattern, second, span, middle: middle.fraction(), scale, rng }
 }
 
 // A stack of one plays the same events. It comes between two changes so that a query has to work
@@ -21,15 +37,13 @@ fn begun(pattern: Pattern<Int>, span: Span) -> List<(Int, Span)> {
 }
 
 test "adjoining spans have the same beginnings as their union" (seed: Int) {
-  scale = each(Scale.all)
-  var rng = random.new(seed)
-  pattern = build(random_recipe(edit rng, scale))
-  span = random_span(edit rng, scale)
+  var trial = random_trial(seed)
+  Trial { pattern, span, .. } = trial
   union = pattern.query(span)
 
   // The joins that could go wrong are where an event starts or ends.
   var joins: List<Fraction> = [span.start, span.end, span.start.add(span.duration().div("7"))]
-  for event in rng.sample(union, min(union.size, 4)) {
+  for event in trial.rng.sample(union, min(union.size, 4)) {
     joins.extend([event.part.start, event.part.end])
   }
 
@@ -40,12 +54,9 @@ test "adjoining spans have the same beginnings as their union" (seed: Int) {
 }
 
 test "a narrower query shows the same events, cut to its span" (seed: Int) {
-  scale = each(Scale.all)
-  var rng = random.new(seed)
-  pattern = build(random_recipe(edit rng, scale))
-  (a, b, c) = random_times(edit rng, scale)
-  wide = pattern.query(Span(a.fraction(), c.fraction()))
-  (early, late) = (Span(a.fraction(), b.fraction()), Span(b.fraction(), c.fraction()))
+  Trial { pattern, span, middle, .. } = random_trial(seed)
+  wide = pattern.query(span)
+  (early, late) = (Span(span.start, middle), Span(middle, span.end))
   expect pattern.query(early) == cut_to(wide, early)
 
   // Events that are cut at the front come to start together, so their order may change.
@@ -61,20 +72,18 @@ fn in_any_order<T: Owned + Copy + Shown>(events: [Event<T>]) -> List<Text> {
 }
 
 test "reversing twice restores the events" (seed: Int) {
-  scale = each(Scale.all)
-  var rng = random.new(seed)
-  pattern = build(random_recipe(edit rng, scale))
-  span = random_span(edit rng, scale)
+  Trial { pattern, span, .. } = random_trial(seed)
   expect pattern.reversed().reversed().query(span) == pattern.query(span)
   expect boxed(pattern.reversed()).reversed().query(span) == pattern.query(span)
 }
 
 test "speeding up and slowing down equally restores the events" (seed: Int) {
-  scale = each(Scale.all)
-  var rng = random.new(seed)
-  pattern = build(random_recipe(edit rng, scale))
-  span = random_span(edit rng, scale)
-  for factor in [random_speed(edit rng, scale).fraction(), "100000000000000000000000000001/7"] {
+  var trial = random_trial(seed)
+  Trial { pattern, span, .. } = trial
+  for factor in [
+    random_speed(edit trial.rng, trial.scale).fraction(),
+    "100000000000000000000000000001/7",
+  ] {
     expect pattern.fast(factor).slow(factor).query(span) == pattern.query(span)
     expect pattern.slow(factor).fast(factor).query(span) == pattern.query(span)
     expect boxed(pattern.fast(factor)).slow(factor).query(span) == pattern.query(span)
@@ -82,12 +91,10 @@ test "speeding up and slowing down equally restores the events" (seed: Int) {
 }
 
 test "a shift of any size moves every event by exactly that much" (seed: Int) {
-  scale = each(Scale.all)
-  var rng = random.new(seed)
-  pattern = build(random_recipe(edit rng, scale))
-  span = random_span(edit rng, scale)
+  var trial = random_trial(seed)
+  Trial { pattern, span, .. } = trial
   for shift in [
-    random_time(edit rng, scale).fraction(),
+    random_time(edit trial.rng, trial.scale).fraction(),
     Fraction(Int.max_value(), 3),
     Fraction(1, Int.min_value()),
   ] {
@@ -103,22 +110,14 @@ test "a shift of any size moves every event by exactly that much" (seed: Int) {
 fn moved(span: Span, shift: Fraction) -> Span { Span(span.start.add(shift), span.end.add(shift)) }
 
 test "a mask and its opposite together give exactly the original events" (seed: Int) {
-  scale = each(Scale.all)
-  var rng = random.new(seed)
-  main = build(random_recipe(edit rng, scale))
-  second = build(random_second(edit rng, scale))
-  span = random_span(edit rng, scale)
+  Trial { pattern: main, second, span, .. } = random_trial(seed)
   original = main.query(span)
   both = main.mask(second).query(span) + main.opposite_mask(second).query(span)
   expect in_any_order(both) == in_any_order(original)
 }
 
 test "combining, masking and keeping never move, shorten or cut an event" (seed: Int) {
-  scale = each(Scale.all)
-  var rng = random.new(seed)
-  main = build(random_recipe(edit rng, scale))
-  second = build(random_second(edit rng, scale))
-  span = random_span(edit rng, scale)
+  Trial { pattern: main, second, span, .. } = random_trial(seed)
   original = main.query(span)
   combined = main.combine_or(second, (own, _) => own, fallback: 0).query(span)
   expect combined.all(event => original.has(event)) and original.all(event => combined.has(event))
@@ -137,11 +136,8 @@ fn nested_optional(number: Int) -> Int?? {
 }
 
 test "an event that meets nothing meets the fallback, whatever its value" (seed: Int) {
-  scale = each(Scale.all)
-  var rng = random.new(seed)
-  main = build(random_recipe(edit rng, scale))
-  second = build(random_second(edit rng, scale)).map(nested_optional)
-  span = random_span(edit rng, scale)
+  Trial { pattern: main, second: numbers, span, .. } = random_trial(seed)
+  second = numbers.map(nested_optional)
 
   // A value that's written out takes its type from the parameter, so each one is written out here.
   for (fallback, combined) in [
@@ -157,15 +153,13 @@ test "an event that meets nothing meets the fallback, whatever its value" (seed:
 }
 
 test "a player's loop moves on, and gets each beginning once and in order" (seed: Int) {
-  scale = each(Scale.all)
-  var rng = random.new(seed)
-  pattern = build(random_recipe(edit rng, scale))
-  whole_piece = random_span(edit rng, scale)
+  var trial = random_trial(seed)
+  Trial { pattern, span: whole_piece, .. } = trial
 
   var played = List<(Int, Span)>(), next: Span? = whole_piece
   while next is some(span) {
     // The room in a player's queue changes from one call to the next.
-    limit = 1 + rng.below(8)
+    limit = 1 + trial.rng.below(8)
     Batch { events, remainder } = pattern.batch(span, limit)
     expect events.size <= limit or events.all(event => event.whole.start == span.start)
     expect events == pattern.beginnings(Span(span.start, remainder?.start else span.end))
@@ -182,15 +176,14 @@ test "a player's loop moves on, and gets each beginning once and in order" (seed
 
 // The burst has more events than a batch will hold at once, so it has to go back and take less.
 test "a muted burst of notes changes no batch" (seed: Int) {
-  scale = each(Scale.all)
-  var rng = random.new(seed)
-  pattern = build(random_recipe(edit rng, scale))
-  span = random_span(edit rng, scale)
+  var trial = random_trial(seed)
+  Trial { pattern, span, .. } = trial
   length = Positive.of(span.duration()) else return
   rest = cycles.silence<Int>()
   burst = cycles.repeat(0).fast("1500").opposite_mask(cycles.repeat(0))
-  layer =
-    cycles.sequence(List.filled(rng.below(9), rest) + [burst, rest]).slow(length).late(span.start)
-  limit = 1 + rng.below(30)
+  layer = cycles.sequence(List.filled(trial.rng.below(9), rest) + [burst, rest])
+    .slow(length)
+    .late(span.start)
+  limit = 1 + trial.rng.below(30)
   expect cycles.stack([pattern, layer]).batch(span, limit) == pattern.batch(span, limit)
 }
