@@ -3,14 +3,7 @@
 # what a user's release has to prove.
 set -eu
 
-package=$PWD
-scratch=$(mktemp -d)
-trap 'rm -rf "$scratch"' EXIT
-
-cd "$scratch"
-stet new user tool empty
-cd user
-stet add "$package" local/cycles
+. test/user_project.inc
 
 cat > src/main.stet <<'END'
 import local/cycles { Fraction, Positive, Span }
@@ -65,15 +58,7 @@ head -n 1 out/main.report | grep "has no proved claims"
 # Any claim of the user's makes the release prove some of the package's again, for the user's types.
 # That takes over a minute, so it's left to slow/release_with_claim.sh.
 [ "${1:-}" = --with-claim ] || exit 0
-cat >> src/main.stet <<'END'
-
-fn volume(n: Int) -> Int {
-  claim 0 <= result <= 127
-
-  n.clamp(0, 127)
-}
-END
-
+volume_with "$unrelated_claim" >> src/main.stet
 stet release
 
 # A claim on a function that queries may need more of them.

@@ -5,24 +5,13 @@
 # and sees which releases notice.
 set -eu
 
-package=$PWD
-scratch=$(mktemp -d)
-trap 'rm -rf "$scratch"' EXIT
-
-cd "$scratch"
-stet new user tool empty
-cd user
+. test/user_project.inc
 
 # Releases a program in which `volume` begins with the line $1, and `show` prints $shown.
 release_with() {
   cat > src/main.stet <<END
 import local/cycles { Span }
-
-fn volume(n: Int) -> Int {
-  $1
-
-  n.clamp(0, 127)
-}
+$(volume_with "$1")
 
 fn show() { Console.print("{$shown}") }
 
@@ -39,24 +28,24 @@ END
   return $status
 }
 
-stet add "$package" local/cycles
 shown="cycles.steps([1, 2]).query(Span.cycle(0))"
-release_with "claim 0 <= result <= 127"
+release_with "$unrelated_claim"
 head -n 1 out/main.report | grep "proved 1 claim "
 
 # The false claim says that no span is empty.
+false_claim="  claim @has_time()"
 mkdir ../spoiled
 cp -R "$package/package.stet" "$package/cycles.stet" "$package/src" ../spoiled
-sed 's/^  claim not is_less(@end, @start)$/&\n  claim @has_time()/' "$package/src/span.stet" \
-  > ../spoiled/src/span.stet
+sed "/^pub type Span /s/\$/\\n$false_claim/" "$package/src/span.stet" > ../spoiled/src/span.stet
+false_line=$(grep -nxF "$false_claim" ../spoiled/src/span.stet | cut -d: -f1)
 stet add ../spoiled local/cycles
 shown="Span(cycles.Fraction(0), cycles.Fraction(Env.args().size))"
 
 release_with "// There's no claim."
-release_with "tested claim 0 <= result <= 127"
-if release_with "claim 0 <= result <= 127"; then
+release_with "tested $unrelated_claim"
+if release_with "$unrelated_claim"; then
   echo "An unrelated claim no longer proves the package's, so correct rule 7 and README.md."
   exit 1
 fi
 
-grep "^deps/local.cycles/src/span.stet:9: " ../printed
+grep "^deps/local.cycles/src/span.stet:$false_line: " ../printed
