@@ -1,7 +1,7 @@
 // Laws about several calls. This file is only here for its proofs, and users can't import it.
 
 import ./cycles {
-  Batch, Event, Fraction, Limit, Pattern, Period, Positive, Sound, Span, times_listed, times_shown,
+  Event, Fraction, Limit, Pattern, Period, Positive, Sound, Span, times_listed, times_shown,
 }
 import ./src/rational { Rational, whole }
 import ./src/timeline { Instant, squeeze, stretch }
@@ -235,8 +235,4 @@ pub fn accent(pattern: Pattern<Int>, second: Pattern<Int>, fallback: Int) -> Pat
     .combine(second, (a, b) => max(a, b))
     .combine_or(second, (a, b) => min(a, b), fallback)
     .keep(value => value > 0)
-}
-
-pub fn next_batch(pattern: Pattern<Int>, span: Span, limit: Limit) -> Batch<Int> {
-  pattern.batch(span, limit)
 }
