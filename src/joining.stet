@@ -16,9 +16,7 @@ type Joined<T: Owned + Copy> {
   unfinished: Map<Integer, Size> = Map(),
 }
   claim every event in @events { event.is_wanted(@wanted, @span) }
-  claim every voice, at in @unfinished {
-    at < @events.size and @pattern.has_voice(voice.value(), @events[at].value)
-  }
+  claim every voice, at in @unfinished { at < @events.size and @is_played_by(voice, at) }
 
 fn Search.into_events(take self) -> List<Event<T>> {
   claim every event in result { event.is_visible_in(old @span) }
@@ -29,8 +27,7 @@ fn Search.into_events(take self) -> List<Event<T>> {
   take joined.events
 }
 
-// Takes in a search of the time that comes next. Each piece lengthens the event that it carries on
-// from, if that's here.
+// Takes in a search of the time that comes next.
 fn Joined.extend(edit self, take search: Search<T>) {
   proved require @is_for(search.pattern, @span, @wanted) and search.span.is_inside(@span)
   claim @is_for(old @pattern, old @span, old @wanted)
@@ -45,12 +42,8 @@ fn Joined.extend(edit self, take search: Search<T>) {
   sort_by_time(edit pieces)
   spec sorted = pieces
   proof sorting_loses_nothing(searched, sorted)
-  for done, Piece { voice, event } in take pieces {
-    invariant every kept in @events { kept.is_wanted(@wanted, @span) }
-    invariant every cut_voice, at in @unfinished {
-      at < @events.size and @pattern.has_voice(cut_voice.value(), @events[at].value)
-    }
-
+  for done, piece in take pieces {
+    invariant @is_for(old @pattern, old @span, old @wanted)
     invariant every sound: Sound<T> {
       if sound.is_wanted(@wanted) {
         times_shown(@events, sound)
@@ -61,18 +54,34 @@ fn Joined.extend(edit self, take search: Search<T>) {
     proof one_more_piece(sorted, done)
 
     // A user's proof needs this step if T is itself a pattern.
-    prove event.is_visible_in(searched.span) and searched.span.is_inside(@span)
-    if @unfinished.get(voice) is some(at) and event.continues(@events[at]) {
-      // A user's proof needs these two steps if T holds a function.
-      prove @pattern.has_voice(voice.value(), event.value)
-      prove @pattern.has_voice(voice.value(), @events[at].value)
-      proof a_voice_has_one_value(@pattern, voice.value(), event.value, @events[at].value)
-      lengthen(edit @events, at, event)
-    } else if @wanted == :all_events or event.is_beginning() {
-      if event.part.end != event.whole.end { @unfinished[voice] = @events.size }
-      proof one_more_event(@events, event)
-      @events.push(event)
+    prove piece.event.is_visible_in(searched.span) and searched.span.is_inside(@span)
+    @add(piece)
+  }
+}
+
+// A piece lengthens the event that it carries on from, if that's here.
+fn Joined.add(edit self, take piece: Piece<T>) {
+  proved require piece.is_from(@pattern, @span)
+  claim @is_for(old @pattern, old @span, old @wanted)
+  claim every sound: Sound<T> {
+    if sound.is_wanted(@wanted) {
+      times_shown(@events, sound)
+        == times_shown(old @events, sound) + Int((old piece).event.shows(sound))
     }
+  }
+
+  Piece { voice, event } = take piece
+  if @unfinished.get(voice) is some(at) and event.continues(@events[at]) {
+    // A user's proof needs these two steps if T holds a function.
+    prove @pattern.has_voice(voice.value(), event.value)
+    prove @is_played_by(voice, at)
+    prove @pattern.has_voice(voice.value(), @events[at].value)
+    proof a_voice_has_one_value(@pattern, voice.value(), event.value, @events[at].value)
+    lengthen(edit @events, at, event)
+  } else if @wanted == :all_events or event.is_beginning() {
+    if event.part.end != event.whole.end { @unfinished[voice] = @events.size }
+    proof one_more_event(@events, event)
+    @events.push(event)
   }
 }
 

@@ -83,7 +83,13 @@ fn Search.collect_masked(edit self, mask: Mask<T>, voice: Integer, grid: Grid, w
     proof one_more_piece(main.found, done)
     start = grid.positions(piece.event.whole).start
     if verdicts.get_or_insert_by(start, () => mask.lets_through(start)) {
-      @add_event(voice.add(piece.voice), piece.event)
+      kept = Piece { voice: voice.add(piece.voice), event: piece.event }
+
+      // A user's proof needs these steps if T holds a function.
+      spec own = Voice { number: kept.voice.value(), value: kept.event.value }
+      prove mask.main.has_voice(own.number - voice.value(), own.value)
+      prove @pattern.has_voice(own.number, own.value)
+      @add(kept)
     }
   }
 }

@@ -112,13 +112,25 @@ fn Search.add_event(edit self, take voice: Integer, take event: Event<T>) {
     }
   }
 
-  if @room is some(most) and @found.size >= most { fail OutOfRoom {} }
-
   piece = Piece { voice, event }
 
   // A user's proof needs this step if T is ().
   spec only = Voice { number: piece.voice.value(), value: piece.event.value }
   prove @pattern.has_voice(only.number, only.value)
+  @add(piece)
+}
+
+fn Search.add(edit self, take piece: Piece<T>) {
+  proved require piece.is_from(@pattern, @span)
+  claim @carries_on(old self)
+  claim if succeeds {
+    every sound: Sound<T> {
+      @count(sound) == (old self).count(sound) + Int((old piece).event.shows(sound))
+    }
+  }
+
+  if @room is some(most) and @found.size >= most { fail OutOfRoom {} }
+
   proof one_more_piece(@found + [piece], @found.size)
   @found.push(piece)
 }

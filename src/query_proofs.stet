@@ -395,6 +395,13 @@ spec fn Joined.is_for(self, pattern: Pattern<T>, span: Span, wanted: Wanted) -> 
   identical(@pattern, pattern) and identical(@span, span) and @wanted == wanted
 }
 
+// This has a name of its own because a user's proof needs that if T holds a function.
+spec fn Joined.is_played_by(self, voice: Integer, at: Size) -> Bool {
+  opaque
+
+  at < @events.size and @pattern.has_voice(voice.value(), @events[at].value)
+}
+
 proof fn sorting_loses_nothing<T: Owned + Copy>(search: Search<T>, sorted: [Piece<T>]) {
   require is_permutation(sorted, search.found)
   claim every piece in sorted { piece.is_from(search.pattern, search.span) }
