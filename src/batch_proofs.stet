@@ -59,7 +59,6 @@ proof fn listed_at_their_start<T: Owned + Copy>(events: [Event<T>], span: Span) 
     times_listed(events, sound) == times_shown(events, sound.at_start())
   } by {
     unfold times_listed(events, sound)
-    unfold times_shown(events, sound.at_start())
     prove every event in events { event.shows(sound.at_start()) == event.makes(sound) }
   }
 }
@@ -91,9 +90,6 @@ proof fn one_more_window<T: Owned + Copy>(
     times_listed(found.events, sound)
       == times_listed(earlier.events, sound)
         + if search.span.holds(first.instant) { pattern.plays(first) } else { 0 }
-  } by {
-    prove times_shown(found.events, sound.at_start())
-      == times_shown(earlier.events, sound.at_start()) + search.count(sound.at_start())
   }
 }
 

@@ -43,7 +43,6 @@ fn Joined.extend(edit self, take search: Search<T>) {
   spec sorted = pieces
   proof sorting_loses_nothing(searched, sorted)
   for done, piece in take pieces {
-    invariant @is_for(old @pattern, old @span, old @wanted)
     invariant every sound: Sound<T> {
       if sound.is_wanted(@wanted) {
         times_shown(@events, sound)

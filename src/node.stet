@@ -51,7 +51,6 @@ fn total_voices<T: Owned + Copy>(patterns: [Pattern<T>]) -> Integer {
 fn Pattern.holds_no_value(self) -> Bool {
   claim result == (@voices.value() == 0)
 
-  proof @voices.equals_by_value(Integer(0))
   @voices == Integer(0)
 }
 

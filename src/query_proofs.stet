@@ -366,11 +366,8 @@ proof fn round_in_own_time<T: Owned + Copy>(variation: Variation<T>, round: Int,
     timeline.is_past_whole(instant, first + period)
   }
 
-  timeline.is_past_whole(instant, first)
   timeline.is_past_whole(instant, first + 1)
-  timeline.is_past_whole(instant, first + period)
   rational.whole_numbers(first + 1, first)
-  rational.whole_numbers(first + period, first + 1)
   timeline.is_in_one_cycle(position, round)
   if first <= instant.cycle() < first + period {
     one_multiple_a_round(round, period, instant.cycle() - first)

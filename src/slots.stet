@@ -30,6 +30,8 @@ fn weighted_slots<T: Owned + Copy>(items: [(Positive, Pattern<T>)]) -> List<Slot
   for at, (weight, item) in items {
     invariant slots.size == at and are_end_to_end(slots) and start.value() == end_of(slots)
     invariant start.value() == total_weight(items[..at]).over(total.value())
+
+    // The slots so far have their items and shares.
     invariant every i, slot in slots {
       identical(slot.item, items[i].1)
         and slot.share.value() == items[i].0.value().over(total.value())
@@ -116,6 +118,7 @@ fn slot_at<T: Owned + Copy>(slots: [Slot<T>], place: Place) -> Size {
   proof slots_are_in_order(slots)
   var low: Size = 0, high = slots.size
   while low < high {
+    // The place is past the slots before `low`, and not past those from `high` on.
     invariant every i in 0..low { place.value().is_past(slots[i].end()) }
     invariant every i in high..slots.size { not place.value().is_past(slots[i].end()) }
 
