@@ -1,5 +1,5 @@
-# A script reads this with `.`, from the package's folder. It's then in an empty program that has added
-# the package, as a user would, and that's removed when the script ends.
+# A script reads this with `.`, from the package's folder. It's then in an empty program that has
+# added the package, as a user would. The program is removed when the script ends.
 
 package=$PWD
 scratch=$(mktemp -d)
