@@ -17,7 +17,6 @@ part src/shape
 part src/slots
 part src/step
 
-import hint
 import ./src/fraction { is_less }
 import ./src/grid { Cycles, Grid, Place }
 import ./src/integer { Integer }

@@ -91,8 +91,6 @@ fn Search.collect_repeats(edit self, value: T, voice: Integer, grid: Grid, windo
     @has_added(old self, grid, window, sound => repeat_plays(value, sound))
   }
 
-  // Inlined, this would take stack at every level of a search, so patterns couldn't nest as deep.
-  hint.no_inline()
   for cycle in grid.cycles(window) {
     invariant @has_reached(_rest, old self, grid, window, sound => repeat_plays(value, sound))
 
@@ -172,8 +170,6 @@ fn Search.collect_backward(
     @has_added(old self, grid, window, sound => pattern.plays(mirrored(sound)))
   }
 
-  // Inlined, this would take stack at every level of a search, so patterns couldn't nest as deep.
-  hint.no_inline()
   for cycle in grid.cycles(window) {
     invariant @has_reached(_rest, old self, grid, window, sound => pattern.plays(mirrored(sound)))
 

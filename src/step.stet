@@ -13,7 +13,9 @@ type Playing<T: Owned + Copy> =
   | version(read Pattern<T>)
 
 // Returns none for a kind of pattern that has no steps of its own, such as a stack.
-fn Pattern.step_at(self, grid: Grid, time: Fraction) -> Step<T>? {
+//
+// Being inline keeps `first_step` out of the search's stack frame, so patterns can nest deeper.
+inline fn Pattern.step_at(self, grid: Grid, time: Fraction) -> Step<T>? {
   from self
 
   match @node {
@@ -47,8 +49,6 @@ fn Pattern.step_at(self, grid: Grid, time: Fraction) -> Step<T>? {
 fn Pattern.first_step(self, grid: Grid, window: Span) -> Span {
   claim is_start_of(result, window)
 
-  // Inlined, this would take stack at every level of a search, so patterns couldn't nest as deep.
-  hint.no_inline()
   if @step_at(grid, window.start) is some(step) { cut_short(window, step.end) } else { window }
 }
 
